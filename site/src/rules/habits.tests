@@ -1,0 +1,62 @@
+import ./contest { Stage }
+
+// The first letter of the move for each card from 1 to 10.
+fn playbook(style: Style, stage: Stage, limit: Int = 20) -> Text {
+  var letters = ""
+  for card in 1..=top_card {
+    letters.add(style.founder.choose(card, Standoff { stage, limit }).name.first_bytes(1))
+  }
+
+  letters
+}
+
+fn choice(card: Card, stage: Stage, move: Move) -> Choice {
+  Choice { card, standoff: Standoff { stage, limit: 20 }, move }
+}
+
+test "each founder has the style that it founds" {
+  for style in Style.all { expect style.founder.style() == style }
+}
+
+test "each style opens in its own way" {
+  expect playbook(:bully, :stare) == "ppppbppppp"
+  expect playbook(:coward, :stare) == "yyyybbbccc"
+  expect playbook(:proud, :stare) == "ybbbbccccc"
+  expect playbook(:stubborn, :stare) == "bbbbbbbbbb"
+}
+
+test "a greater threat takes a better card to face" {
+  expect playbook(:coward, :bellow) == "yyyyylllcc"
+  expect playbook(:coward, :charge) == "yyyyyyylll"
+  expect playbook(:bully, :bellow) == "ccccllcccc"
+  expect playbook(:bully, :charge) == "yyyyyyllll"
+  expect playbook(:stubborn, :charge) == "yyylllllll"
+}
+
+test "a tired animal makes the greatest threat that it can pay for" {
+  expect playbook(:proud, :stare, limit: 5) == "ybbbbppppp"
+}
+
+test "calves mostly match their parent, and sometimes slip either way" {
+  var rng = random.new(1)
+  parent = Style.bully.founder
+  calves = List.filled_by(600, _ => parent.passed_on(edit rng))
+  expect 360 <= calves.count(calf => calf == parent) <= 440
+  expect calves.any(calf => calf.bluff == 3) and calves.any(calf => calf.bluff == 5)
+}
+
+test "the player's style is read from their moves" {
+  before = Style.proud.founder
+  expect shown_by([], before) == before
+  expect shown_by([choice(3, :stare, :charge)], before).style() == :bully
+  expect shown_by([choice(6, :bellow, :yield)], before).style() == :coward
+  expect shown_by([choice(9, :bellow, :lock_horns)], before).style() == :stubborn
+}
+
+test "steady play is copied exactly" (habits: Habits, hands: List<(Card, Stage)>) {
+  choices = hands.map(((card, stage)) => {
+    choice(card, stage, habits.choose(card, Standoff { stage, limit: 20 }))
+  })
+
+  expect shown_by(choices, Style.coward.founder).misses(choices) == 0
+}
