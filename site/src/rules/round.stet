@@ -1,0 +1,119 @@
+// One round, in which the whole herd pairs off for a contest each.
+import random { Rng }
+import ./contest { Card, Contest, Fighter, Move, Side }
+import ./herd { Herd, Seat, all_seats, herd_size, you }
+
+pub data Bout { opener: Seat, answerer: Seat, contest: Contest }
+
+pub fn Bout.seat(self, side: Side) -> Seat {
+  if side == :opener { @opener } else { @answerer }
+}
+
+spec fn is_funded(bout: Bout, energy: [Size]) -> Bool {
+  energy.get(bout.opener) == bout.contest.opener.energy
+    and energy.get(bout.answerer) == bout.contest.answerer.energy
+}
+
+pub type Round {
+  // Each animal's energy when the round began.
+  pub readonly energy: List<Size>,
+  pub readonly yours: Bout,
+  // These are played to the end as soon as they're dealt.
+  pub readonly others: List<Bout>,
+}
+  claim @energy.size == herd_size
+  // The energy that limits an animal's stake is the energy that it really has.
+  claim is_funded(@yours, @energy)
+  claim every bout in @others { is_funded(bout, @energy) }
+
+// `energy` and `cards` have an entry for each seat.
+pub fn Round.deal(
+  herd: Herd,
+  energy: [Size],
+  cards: [Card],
+  your_side: Side,
+  edit rng: Rng,
+) -> Round {
+  require energy.size == herd_size and cards.size == herd_size
+  claim result.energy == energy
+
+  line = line_up(your_side, edit rng)
+  var others = List<Bout>()
+  for pair in 1..herd_size / 2 {
+    var bout = pair_off(line[2 * pair], line[2 * pair + 1], energy, cards)
+    while not bout.contest.is_over() { bout.move_by_habit(herd) }
+    others.push(bout)
+  }
+
+  Round { energy, yours: pair_off(line[0], line[1], energy, cards), others }
+}
+
+// The seats in a random order, except that the player is in the first pair.
+fn line_up(your_side: Side, edit rng: Rng) -> List<Seat> {
+  var line = all_seats().filter(seat => seat != you)
+  rng.shuffle(edit line)
+  line.insert(Int(your_side), you)
+  line
+}
+
+fn pair_off(opener: Seat, answerer: Seat, energy: [Size], cards: [Card]) -> Bout {
+  dealt = Contest((cards[opener], cards[answerer]), (energy[opener], energy[answerer]))
+  Bout { opener, answerer, contest: dealt }
+}
+
+fn Bout.move_by_habit(edit self, herd: Herd) {
+  mover = herd.animals[@seat(@contest.turn)]
+  _ = @contest.play(mover.habits.next_move(@contest))
+}
+
+pub fn Round.your_side(self) -> Side {
+  if @yours.opener == you { :opener } else { :answerer }
+}
+
+pub fn Round.rival_seat(self) -> Seat { @yours.seat(@your_side().other()) }
+pub fn Round.your_fighter(self) -> Fighter { @yours.contest.fighter(@your_side()) }
+pub fn Round.rival_fighter(self) -> Fighter { @yours.contest.fighter(@your_side().other()) }
+
+pub fn Round.is_your_turn(self) -> Bool {
+  not @yours.contest.is_over() and @yours.contest.turn == @your_side()
+}
+
+// Returns false if it isn't the player's turn, or the move isn't allowed.
+pub fn Round.play(edit self, move: Move) -> Bool {
+  claim result == (old @is_your_turn() and old @yours.contest.allows(move))
+  claim if not result { identical(self, old self) }
+
+  @is_your_turn() and @yours.contest.play(move)
+}
+
+pub fn Round.move_rival(edit self, herd: Herd) {
+  require not @yours.contest.is_over() and not @is_your_turn()
+  spec before = old self
+  spec habits = herd.animals[before.rival_seat()].habits
+  spec move = habits.choose(before.rival_fighter().card, before.yours.contest.standoff())
+  claim @yours.contest.moves == before.yours.contest.moves + [move]
+
+  @yours.move_by_habit(herd)
+}
+
+// Each animal's energy once every contest has been paid out.
+pub fn Round.energy_after(self, ferns: u8) -> List<Size> {
+  claim result.size == herd_size
+
+  var energy = @energy
+  pay_out(@yours, ferns, edit energy)
+  for bout in @others { pay_out(bout, ferns, edit energy) }
+  energy
+}
+
+fn pay_out(bout: Bout, ferns: u8, edit energy: [Size]) {
+  energy[bout.opener] = energy_left(bout.contest, :opener, ferns)
+  energy[bout.answerer] = energy_left(bout.contest, :answerer, ferns)
+}
+
+fn energy_left(contest: Contest, side: Side, ferns: u8) -> Int {
+  // Nobody leaves a contest in debt.
+  claim result >= 0
+
+  contest.fighter(side).energy + contest.gain(side, ferns)
+}
