@@ -21,13 +21,13 @@ pub data Habits {
 // A style is only a name for habits that are alike. The first herd is made of these founders.
 pub table Style | founder: Habits {
   bully         | Habits { bluff: 4, pride: 6, caution: 4, temper: 2 }
-  coward        | Habits { bluff: 0, pride: 8, caution: 5, temper: 3 }
-  proud         | Habits { bluff: 0, pride: 6, caution: 2, temper: 3 }
+  coward        | Habits { bluff: 0, pride: 7, caution: 5, temper: 2 }
+  proud         | Habits { bluff: 0, pride: 5, caution: 2, temper: 3 }
   stubborn      | Habits { bluff: 0, pride: 9, caution: 1, temper: 1 }
 }
 
 pub fn Habits.style(self) -> Style {
-  if @bluff >= 3 { return :bully }
+  if @bluff >= 2 { return :bully }
   if @caution >= 4 { return :coward }
   if @pride <= 7 { :proud } else { :stubborn }
 }

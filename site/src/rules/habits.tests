@@ -20,13 +20,13 @@ test "each founder has the style that it founds" {
 
 test "each style opens in its own way" {
   expect playbook(:bully, :stare) == "ppppbppppp"
-  expect playbook(:coward, :stare) == "yyyybbbccc"
-  expect playbook(:proud, :stare) == "ybbbbccccc"
+  expect playbook(:coward, :stare) == "yyyybbpppp"
+  expect playbook(:proud, :stare) == "ybbbcccccc"
   expect playbook(:stubborn, :stare) == "bbbbbbbbbb"
 }
 
 test "a greater threat takes a better card to face" {
-  expect playbook(:coward, :bellow) == "yyyyylllcc"
+  expect playbook(:coward, :bellow) == "yyyyyllccc"
   expect playbook(:coward, :charge) == "yyyyyyylll"
   expect playbook(:bully, :bellow) == "ccccllcccc"
   expect playbook(:bully, :charge) == "yyyyyyllll"
@@ -34,7 +34,7 @@ test "a greater threat takes a better card to face" {
 }
 
 test "a tired animal makes the greatest threat that it can pay for" {
-  expect playbook(:proud, :stare, limit: 5) == "ybbbbppppp"
+  expect playbook(:proud, :stare, limit: 5) == "ybbbpppppp"
 }
 
 test "calves mostly match their parent, and sometimes slip either way" {

@@ -1,0 +1,88 @@
+// A whole game of twelve seasons. Its seed and the player's steps decide everything in it.
+import random { Rng }
+import ./contest { Contest, Move }
+import ./herd { Animal, Herd, litter_at, standings, you }
+import ./season { Season }
+
+pub const season_count = 12
+
+// A contest is `settled` once it has been paid out. The calves hatch after a season's last one.
+pub type Phase = dueling | settled | hatching | finished
+
+// What the player can do.
+pub type Step = play(Move) | go_on
+
+pub type Game {
+  rng: Rng,
+  pub readonly season: Season,
+  pub readonly phase: Phase = :dueling,
+  // Every generation that has hatched, starting with the founders.
+  pub readonly generations: List<Herd>,
+  // The calves that the player earned in each season that has ended.
+  pub readonly your_litters: List<Int> = [],
+}
+
+pub fn Game.new(seed: Int) -> Game {
+  var rng = random.new(seed)
+  founders = Herd.founders(edit rng)
+  first = Season(1, founders, edit rng)
+  Game { rng, season: first, generations: [founders] }
+}
+
+pub fn Game.contest(self) -> Contest { @season.round.yours.contest }
+pub fn Game.rival(self) -> Animal { @season.herd.animals[@season.round.rival_seat()] }
+pub fn Game.youngest(self) -> Herd { @generations[@generations.size - 1] }
+pub fn Game.score(self) -> Int { @your_litters.sum() }
+pub fn Game.is_season_over(self) -> Bool { @phase is :hatching | :finished }
+
+// At night, the player can't tell who the rival is until the contest is over.
+pub fn Game.is_dark(self) -> Bool { @season.hour == :night and @phase == :dueling }
+
+pub fn Game.energy(self) -> List<Size> {
+  if @phase == :dueling { @season.round.energy } else { @season.energy_after_round() }
+}
+
+pub fn Game.your_place(self) -> Int {
+  standings(@energy()).find(you) else panic("every seat is in the standings")
+}
+
+// Returns false if the step can't be taken now.
+pub fn Game.step(edit self, step: Step) -> Bool {
+  claim if not result { identical(self, old self) }
+
+  if step is :play(move) { return @season.play(move) }
+  match @phase {
+    :dueling | :finished => return false
+    :settled if @season.hour == :night => @hatch()
+    :settled => {
+      @season.begin_next_round(edit @rng)
+      @phase = :dueling
+    }
+    :hatching if @season.number == season_count => @phase = :finished
+    :hatching => {
+      @season = Season(@season.number + 1, @youngest(), edit @rng)
+      @phase = :dueling
+    }
+  }
+
+  true
+}
+
+fn Game.hatch(edit self) {
+  @your_litters.push(litter_at(@your_place()))
+  @generations.push(@season.offspring(edit @rng))
+  @phase = :hatching
+}
+
+// Does the next thing that doesn't need the player, which is the rival's move or the payout.
+// Returns false if there's no such thing.
+pub fn Game.advance(edit self) -> Bool {
+  if @phase != :dueling or @season.round.is_your_turn() { return false }
+  if @contest().is_over() { @phase = :settled } else { @season.move_rival() }
+  true
+}
+
+// Runs on until the game needs the player.
+pub fn Game.catch_up(edit self) {
+  while @advance() {}
+}

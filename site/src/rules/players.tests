@@ -1,0 +1,25 @@
+// Stand-ins for the player, which other tests share.
+import ./game { Game, Step }
+import ./habits { Habits }
+
+// The step that a player with these habits would take now.
+pub fn step_by(habits: Habits, game: Game) -> Step {
+  if game.phase == :dueling { :play(habits.next_move(game.contest())) } else { :go_on }
+}
+
+// Plays by these habits until `is_done`, and returns the game and the steps that were taken.
+pub fn play_until(seed: Int, habits: Habits, is_done: fn(Game) -> Bool) -> (Game, List<Step>) {
+  var played = Game(seed), steps = List<Step>()
+  while not is_done(played) {
+    step = step_by(habits, played)
+    expect played.step(step)
+    steps.push(step)
+    played.catch_up()
+  }
+
+  (played, steps)
+}
+
+pub fn whole_game(seed: Int, habits: Habits) -> Game {
+  play_until(seed, habits, played => played.phase == :finished).0
+}
