@@ -1,7 +1,9 @@
 // The main picture, which is painted afresh in every frame.
 import browser
 import ../rules/game { Game }
-import ./pen { Pen }
+import ./coat
+import ./pen { Pen, at }
+import ./triceratops { Pose }
 import ./valley { Light }
 
 // This much of the valley always shows. A canvas of another shape shows more of the sky or the
@@ -18,5 +20,10 @@ pub fn draw(pen: Pen, size: (F64, F64), game: Game, sky: Light, clock: F64) {
   pen.translate(width / 2.0, height)
   pen.scale(zoom, zoom)
   valley.draw_backdrop(pen, sky, game.season.weather(), clock)
+  at(pen, 0.0, -50.0, 0.0, () => {
+    triceratops.draw(pen, Pose { x: -270.0 }, coat.yours, sky.tint)
+    triceratops.draw(pen, Pose { x: 270.0, facing: -1.0 }, coat.of(game.rival()), sky.tint)
+  })
+
   valley.draw_foreground(pen, sky, game.season.weather(), clock)
 }
