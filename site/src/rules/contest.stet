@@ -1,5 +1,6 @@
 // One contest between two animals. They take turns to raise the stakes, until one of them yields or
 // their horns meet.
+import json { Json }
 
 pub const top_card = 10
 
@@ -22,6 +23,8 @@ pub table Move | threat: Stage? {
   paw          | :paw
   charge       | :charge
 }
+
+pub Move is Json
 
 pub type Side = opener | answerer
 

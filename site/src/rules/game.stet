@@ -1,4 +1,5 @@
 // A whole game of twelve seasons. Its seed and the player's steps decide everything in it.
+import json { Json }
 import random { Rng }
 import ./contest { Contest, Move }
 import ./herd { Animal, Herd, litter_at, standings, you }
@@ -11,6 +12,7 @@ pub type Phase = dueling | settled | hatching | finished
 
 // What the player can do.
 pub type Step = play(Move) | go_on
+pub Step is Json
 
 pub type Game {
   rng: Rng,
