@@ -1,0 +1,106 @@
+// What the page says about a contest.
+import ./rules/contest { Move }
+import ./rules/game { Game }
+import ./rules/habits { Style }
+
+pub fn capitalized(word: Str) -> Text { word[..1].upper_ascii() + word[1..] }
+
+pub table move_name(move: Move) -> Str {
+  :yield      => "Yield"
+  :lock_horns => "Lock horns"
+  :bellow     => "Bellow"
+  :paw        => "Paw"
+  :charge     => "Charge"
+}
+
+pub fn style_name(style: Style) -> Text { capitalized(style.name) }
+
+pub fn rival_name(game: Game) -> Text {
+  if game.is_dark() { "A stranger" } else { game.rival().name }
+}
+
+// What a move would cost the player, or why they can't make it.
+pub fn move_cost(game: Game, move: Move) -> Text {
+  standoff = game.contest().standoff()
+  if move == :yield { return "lose {game.season.round.your_fighter().stake}" }
+  stage = move.threat else {
+    return if standoff.allows(move) {
+      "match {standoff.stake_at(standoff.stage)}"
+    } else {
+      "no threat yet"
+    }
+  }
+
+  if standoff.allows(move) { return "stake {standoff.stake_at(stage)}" }
+  if Int(stage) <= Int(standoff.stage) { "too late" } else { "limit is {standoff.limit}" }
+}
+
+// The latest thing to happen in a contest that hasn't been paid out.
+pub fn commentary(game: Game) -> Text {
+  (duel, rival) = (game.contest(), rival_name(game))
+  move = duel.moves.last() else {
+    return if game.season.round.is_your_turn() { "You go first." } else { "{rival} sizes you up…" }
+  }
+
+  mover = duel.turn.other()
+  (who, s) = if mover == game.season.round.your_side() { ("You", "") } else { (rival[..], "s") }
+  stake = duel.fighter(mover).stake
+  match move {
+    :yield => "{who} back{s} away."
+    :lock_horns => "{who} lock{s} horns!"
+    :bellow => "{who} bellow{s}, staking {stake}."
+    :paw => "{who} paw{s} the ground, staking {stake}."
+    :charge => "{who} charge{s}, staking {stake}!"
+  }
+}
+
+pub fn prompt(game: Game) -> Str {
+  duel = game.contest()
+  if duel.moves.is_empty() { return "Make a threat, or yield the ferns." }
+  if Move.all.any(move => move.threat is not none and duel.allows(move)) {
+    "Yield, lock horns to compare cards, or make a greater threat."
+  } else {
+    "Yield, or lock horns to compare cards."
+  }
+}
+
+// How a contest ended, now that both cards are face up.
+pub fn verdict(game: Game) -> Text {
+  round = game.season.round
+  (yours, theirs, rival) =
+    (round.your_fighter().card, round.rival_fighter().card, game.rival().name)
+  some(:yielded(winner)) = game.contest().ending else {
+    if yours == theirs { return "A dead heat, at {yours} each." }
+    if yours > theirs { return "Your {yours} beats {rival}'s {theirs}!" }
+    return "{rival}'s {theirs} beats your {yours}."
+  }
+
+  if winner == round.your_side() {
+    if yours < theirs {
+      "Your {yours} scared off {rival}'s {theirs}!"
+    } else {
+      "{rival} wisely yields."
+    }
+  } else if yours > theirs {
+    "You let {rival}'s {theirs} scare off your {yours}!"
+  } else {
+    "You yield to {rival}'s {theirs}."
+  }
+}
+
+pub fn payout(game: Game) -> Text {
+  round = game.season.round
+  ferns = game.season.weather().ferns
+  gain = game.contest().gain(round.your_side(), ferns)
+  winner = game.contest().winner() else {
+    return if gain == 0 {
+      "You keep your stake."
+    } else {
+      "You keep your stake, and gain {gain} from the ferns."
+    }
+  }
+
+  if winner != round.your_side() { return "You lose {-gain} energy." }
+  if ferns == 0 { return "You gain {gain} energy." }
+  "You gain {gain} energy: {round.rival_fighter().stake} from your rival and {ferns} from the ferns."
+}

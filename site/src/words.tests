@@ -1,0 +1,39 @@
+fn after(seed: Int, moves: [Move]) -> Game {
+  var game = Game(seed)
+  for move in moves {
+    expect game.step(:play(move))
+    game.catch_up()
+  }
+
+  game
+}
+
+fn told(seed: Int, moves: [Move]) -> Text {
+  game = after(seed, moves)
+  "{verdict(game)} {payout(game)}"
+}
+
+test "each way to win is told with its cards and its gain" {
+  expect told(5, [:bellow, :lock_horns])
+    == "Your 9 beats Yew's 3! You gain 14 energy: 12 from your rival and 2 from the ferns."
+  expect told(13, [:charge])
+    == "Your 3 scared off Willow's 6! You gain 3 energy: 1 from your rival and 2 from the ferns."
+  expect verdict(after(4, [:bellow])) == "Umber wisely yields."
+}
+
+test "each way to lose or draw is told too" {
+  expect told(27, [:paw]) == "Teasel's 6 beats your 5. You lose 6 energy."
+  expect told(5, [:bellow, :yield]) == "You let Yew's 3 scare off your 9! You lose 3 energy."
+  expect told(2, [:yield]) == "You yield to Ochre's 10. You lose 1 energy."
+  expect told(1, [:charge])
+    == "A dead heat, at 5 each. You keep your stake, and gain 1 from the ferns."
+}
+
+test "each move says what it costs, or why it can't be made" {
+  expect Move.all.map(move => move_cost(Game(2), move))
+    == ["lose 1", "no threat yet", "stake 3", "stake 6", "stake 12"]
+  answered = after(2, [:bellow])
+  expect commentary(answered) == "Ochre paws the ground, staking 6."
+  expect Move.all.map(move => move_cost(answered, move))
+    == ["lose 3", "match 6", "too late", "too late", "stake 12"]
+}
