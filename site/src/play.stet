@@ -1,0 +1,52 @@
+// The game in progress. This paces it for a person to watch, and saves it after every step.
+import storage
+import ./rules/contest { Move }
+import ./rules/game { Step }
+import ./rules/journal { Journal }
+
+// How long the page lingers on an entrance or a move before the next thing happens.
+const beat_length = 1s
+
+var first_journal = new_journal()
+live saved = storage.slot("game", @first_journal, on.outside_change: resume())
+
+pub var current = @saved.value.replay()
+
+// This counts entrances and moves, so that the picture can tell when to start acting one out.
+pub var beat = 0
+
+pub live is_busy = play_out.running
+
+pub fn can_play(move: Move) -> Bool {
+  not @is_busy and @current.season.round.is_your_turn() and @current.contest().allows(move)
+}
+
+pub fn take_step(step: Step) {
+  if @is_busy or not @current.step(step) { return }
+  @saved.change(journal => journal.steps.push(step))
+  play_out()
+}
+
+// Without this, a reload before the first move would deal a new card.
+task save_first_deal {
+  if @saved.found is none { @saved.set(@first_journal) }
+}
+
+fn new_journal() -> Journal { Journal { seed: Random.below(1_000_000_000) } }
+
+fn resume() {
+  play_out.stop()
+  @current = @saved.value.replay()
+  @beat += 1
+}
+
+// Shows the player's step, and then whatever follows from it, until the game needs them again.
+action play_out() {
+  restart if running
+
+  loop {
+    @beat += 1
+    await sleep(beat_length)
+    if not @current.advance() or @current.phase != :dueling { return }
+  }
+}

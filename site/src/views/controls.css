@@ -1,0 +1,24 @@
+.controls { display: grid; gap: 0.5rem; padding: 0.7rem 1rem 1rem; text-align: center }
+p { display: grid; align-content: start; min-height: 3.2rem; margin: 0; color: var(--muted-foreground) }
+p strong { color: var(--foreground); font: 700 1.3rem / 1.35 var(--font-heading) }
+
+.buttons { display: flex; flex-wrap: wrap; justify-content: center; gap: 0.5rem }
+button { height: 3.5rem; font-size: 1.05rem; font-weight: 700 }
+.primary { min-width: 16rem }
+
+.move { flex: 1; display: grid; place-content: center; gap: 0; border: 0; line-height: 1.25; box-shadow: inset 0 -3px #0004 }
+.move small { min-height: 1.25em; color: inherit; font-size: 0.8rem; font-weight: 400 }
+.move:hover:enabled { filter: brightness(1.12) }
+.move:disabled { opacity: 0.35 }
+.yield { background: #4a403a; color: var(--ivory) }
+.lock_horns { background: #2f7563; color: var(--ivory) }
+.bellow { background: #f6dca4; color: #2b1d16 }
+.paw { background: #f5bb5c; color: #2b1d16 }
+.charge { background: #f0913a; color: #2b1d16 }
+
+@media (max-width: 40rem) {
+  p { min-height: 4.5rem }
+  p strong { font-size: 1.1rem }
+  .move { flex-basis: 30% }
+  .yield, .lock_horns { flex-basis: 45% }
+}

@@ -1,0 +1,71 @@
+// The picture of the contest, with each animal's card and energy laid over it.
+import browser
+import ../art/arena
+import ../art/pen { fit }
+import ../art/valley { light_at }
+import ../play
+import ../rules/contest { Card }
+import ../rules/herd { you }
+import ../words
+
+fn animate(canvas: HTMLCanvasElement) {
+  context = canvas.get_context("2d") else return
+  loop {
+    clock = await Window.next_frame() / 1000.0
+    arena.draw(
+      context,
+      fit(canvas, context),
+      play.current,
+      light_at(play.current.season.hour),
+      clock,
+    )
+  }
+}
+
+pub view Ring() {
+  live game = play.current
+  live round = @game.season.round
+  live energy = @game.energy()
+  live is_dueling = @game.phase == :dueling
+
+  <div class="ring">
+    <canvas
+      id="arena"
+      role="img"
+      aria-label="The herd in its valley"
+      on.mount={await animate(element)}
+    ></canvas>
+    if not @game.is_season_over() {
+      <Plate
+        id="you"
+        name="You"
+        card={@round.your_fighter().card}
+        energy={@energy[you]}
+        stake={if @is_dueling { @round.your_fighter().stake } else { none }}
+      />
+      <Plate
+        id="rival"
+        name={words.rival_name(@game)}
+        card={if @is_dueling { none } else { @round.rival_fighter().card }}
+        energy={@energy[@round.rival_seat()]}
+        stake={if @is_dueling { @round.rival_fighter().stake } else { none }}
+      />
+    }
+  </div>
+}
+
+// A card that's face down is none, so its strength is nowhere in the markup.
+view Plate(name: Str, card: Card?, energy: Int, stake: Int?, ...div) {
+  <div class="plate" ...>
+    if card is some(strength) {
+      <b class="strength" key={strength}><small>"Strength "</small>"{strength}"</b>
+    } else {
+      <b class="strength face-down" role="img" aria-label="A secret card">"?"</b>
+    }
+    <div>
+      <strong>{name}</strong>
+      <span class="energy">"{energy} energy"</span>
+      if stake is some(amount) { <span class="stake">"{amount} at stake"</span> }
+    </div>
+  </div>
+}

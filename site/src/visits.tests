@@ -1,0 +1,21 @@
+// Ways to open the page at a known point in a known game, which the page tests share.
+import json
+import test_tabs { BrowserTab, css, open_blank_tab, wait }
+import ./rules/game { Step }
+import ./rules/journal { Journal }
+
+pub fn open_game(seed: Int, steps: List<Step> = []) -> BrowserTab {
+  tab = open_blank_tab()
+  tab.set_frame_rate(4)
+  tab.store(:local, "game", json.encode(Journal { seed, steps }))
+  tab.visit("/")
+  tab
+}
+
+// Clicks a button, and waits for the rival's answer and any payout.
+pub fn choose(tab: BrowserTab, button: Str) {
+  tab.click(button)
+  wait(2100ms)
+}
+
+pub fn headline(tab: BrowserTab) -> Text { tab.texts(css(".controls strong")).join("") }
