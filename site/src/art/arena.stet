@@ -1,9 +1,10 @@
 // The main picture, which is painted afresh in every frame.
 import browser
 import ../rules/game { Game }
-import ./coat
-import ./pen { Pen, at }
-import ./triceratops { Pose }
+import ./acting { impact }
+import ./duel
+import ./motion { pulse }
+import ./pen { Pen }
 import ./valley { Light }
 
 // This much of the valley always shows. A canvas of another shape shows more of the sky or the
@@ -14,16 +15,17 @@ const least_height = 450.0
 // The valley is painted only this wide.
 const greatest_width = 1760.0
 
-pub fn draw(pen: Pen, size: (F64, F64), game: Game, sky: Light, clock: F64) {
+// `time` is the seconds since the latest move, and `clock` runs on steadily for the scenery.
+pub fn draw(pen: Pen, size: (F64, F64), game: Game, sky: Light, time: F64, clock: F64) {
   (width, height) = size
   zoom = max(min(width / least_width, height / least_height), width / greatest_width)
   pen.translate(width / 2.0, height)
   pen.scale(zoom, zoom)
-  valley.draw_backdrop(pen, sky, game.season.weather(), clock)
-  at(pen, 0.0, -50.0, 0.0, () => {
-    triceratops.draw(pen, Pose { x: -270.0 }, coat.yours, sky.tint)
-    triceratops.draw(pen, Pose { x: 270.0, facing: -1.0 }, coat.of(game.rival()), sky.tint)
-  })
+  if game.phase == :dueling and game.contest().ending is some(:clashed(_)) {
+    pen.translate(8.0 * pulse(time, impact - 0.05, impact + 0.3) * (time * 70.0).sin(), 0)
+  }
 
+  valley.draw_backdrop(pen, sky, game.season.weather(), clock)
+  duel.draw(pen, game, sky.tint, time, clock)
   valley.draw_foreground(pen, sky, game.season.weather(), clock)
 }

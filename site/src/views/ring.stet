@@ -2,25 +2,40 @@
 import browser
 import ../art/arena
 import ../art/pen { fit }
-import ../art/valley { light_at }
+import ../art/valley { Light, light_at }
 import ../play
 import ../rules/contest { Card }
 import ../rules/herd { you }
 import ../words
 
+// Every act is over after this many seconds.
+const curtain = 10.0
+
 fn animate(canvas: HTMLCanvasElement) {
   context = canvas.get_context("2d") else return
+  var sky = wanted_light(), beat = play.beat
+  var clock = await Window.next_frame() / 1000.0
+  var beat_began = clock
   loop {
-    clock = await Window.next_frame() / 1000.0
-    arena.draw(
-      context,
-      fit(canvas, context),
-      play.current,
-      light_at(play.current.season.hour),
-      clock,
-    )
+    if play.beat != beat {
+      beat = play.beat
+      beat_began = clock
+    }
+
+    size = fit(canvas, context)
+    if Window.matches_media("(prefers-reduced-motion: reduce)") {
+      arena.draw(context, size, play.current, wanted_light(), curtain, 0.0)
+    } else {
+      arena.draw(context, size, play.current, sky, clock - beat_began, clock)
+    }
+
+    now = await Window.next_frame() / 1000.0
+    sky = sky.toward(wanted_light(), min(3.0 * (now - clock), 1.0))
+    clock = now
   }
 }
+
+fn wanted_light() -> Light { light_at(play.current.season.hour) }
 
 pub view Ring() {
   live game = play.current

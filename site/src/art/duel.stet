@@ -1,0 +1,95 @@
+// The player's contest in the front of the picture, and the rest of the herd's behind it.
+import browser
+import ../rules/contest { Side }
+import ../rules/game { Game }
+import ../rules/round { Bout }
+import ./acting { act_of }
+import ./coat { Coat }
+import ./color { Color, hex, ink }
+import ./effects
+import ./motion { blend, ease, pulse, scatter }
+import ./pen { Pen, at, dot }
+import ./triceratops { Pose }
+import ./valley
+
+pub fn draw(pen: Pen, game: Game, light: Color, time: F64, clock: F64) {
+  for i, bout in game.season.round.others {
+    (x, y, size) = clearing(i)
+    at(pen, x, y, 0.0, () => {
+      pen.scale(size, size)
+      draw_distant_bout(pen, game, bout, light, time, clock + 4.0 * scatter(i, 30))
+    })
+  }
+
+  yours = game.season.round.your_side()
+  rival = coat_at(game, game.season.round.rival_seat())
+  draw_prize(pen, game.season.weather().ferns, light, clock)
+  at(pen, 0.0, -56.0, 0.0, () => {
+    pen.scale(-1, 1)
+    draw_fighter(pen, game, yours.other(), rival, light, time, clock + 1.0)
+    pen.scale(-1, 1)
+    draw_fighter(pen, game, yours, coat.yours, light, time, clock)
+  })
+}
+
+// Where another pair meets, and how large it looks there. They stand in rows of six.
+fn clearing(index: Int) -> (F64, F64, F64) {
+  (row, column) = (F64(index / 6), F64(index % 6))
+  middle = [2.6, 2.45, 2.0][index / 6]
+  x = (column - middle) * (128.0 + 22.0 * row) + 20.0 * (scatter(index, 31) - 0.5)
+  (x, -272.0 + 20.0 * row + 3.0 * row * row, 0.09 + 0.03 * row)
+}
+
+fn coat_at(game: Game, seat: Int) -> Coat {
+  if game.is_dark() { coat.unseen } else { coat.of(game.season.herd.animals[seat]) }
+}
+
+// The other pairs repeat their last threat until the player's contest ends, and then end theirs.
+fn draw_distant_bout(pen: Pen, game: Game, bout: Bout, light: Color, time: F64, clock: F64) {
+  all_moves = bout.contest.moves.size
+  (moves, moment) = if game.contest().is_over() {
+    (all_moves, time)
+  } else if all_moves > 1 {
+    (all_moves - 1, clock % 4.0)
+  } else {
+    (0, 1.0)
+  }
+
+  for side in Side.all {
+    pose = acting.pose(act_of(bout.contest, side, moves), moment)
+    triceratops.draw_distant(pen, pose, coat_at(game, bout.seat(side)), light)
+    pen.scale(-1, 1)
+  }
+}
+
+// There's a frond for each unit of energy that the ferns are worth.
+fn draw_prize(pen: Pen, ferns: Int, light: Color, clock: F64) {
+  at(pen, 0.0, -84.0, 0.0, () => valley.draw_fern(pen, ferns, hex(0x1f6b3a).under(light), clock))
+}
+
+fn draw_fighter(pen: Pen, game: Game, side: Side, look: Coat, light: Color, time: F64, clock: F64) {
+  contest = game.contest()
+  act = act_of(contest, side, contest.moves.size)
+  pose = acting.pose(act, time)
+  breath = 0.025 * (clock * 1.8).sin()
+  triceratops.draw(pen, Pose { ..pose, head: pose.head + breath }, look, light)
+  effects.draw(pen, act, time, light)
+  draw_stake(
+    pen,
+    contest.fighter(side).stake,
+    if contest.winner() == side.other() { time } else { 0.0 },
+  )
+}
+
+// A bead for each unit at stake. A second after a loss, they fly across to the winner.
+fn draw_stake(pen: Pen, stake: Int, since_loss: F64) {
+  for i in 0..stake {
+    start = 1.0 + 0.04 * F64(i)
+    flown = ease(since_loss, start, start + 0.6)
+    x = (40.0 + 19.0 * F64(i)) * blend(-1.0, 1.0, flown)
+    y = blend(24.0, 42.0, flown) - 50.0 * pulse(since_loss, start, start + 0.6)
+    dot(pen, x, y, 8.5, ink, opacity: 0.6)
+    dot(pen, x, y, 7.0, hex(0xffb52e))
+    dot(pen, x - 2.0, y - 2.0, 2.6, hex(0xfff0b8))
+  }
+}
