@@ -9,8 +9,41 @@
   --panel: #261e1a;
 }
 
-html, body { background: #17120f }
+html, body, main { background: #17120f }
 
-main { display: grid; gap: 0.75rem; max-width: 82rem; margin: auto; padding: 0.75rem 1rem 1.5rem }
+main {
+  display: grid;
+  grid-template-columns: minmax(0, 1fr) 21rem;
+  gap: 0.75rem;
+  max-width: 82rem;
+  margin: auto;
+  padding: 0.75rem 1rem 1.5rem;
+}
+aside { display: grid; grid-template-rows: auto 1fr; gap: 0.75rem; min-width: 0 }
+
 .panel { min-width: 0; border-radius: 0.9rem; background: var(--panel); overflow: hidden }
+.contest { display: grid; grid-template: 1fr auto / minmax(0, 1fr) }
+.padded { display: flex; flex-direction: column; gap: 0.6rem; padding: 0.9rem 1rem }
+.padded :is(h2, p, hgroup) { margin: 0 }
+.padded h2 { font-size: 1.15rem }
+.padded hgroup p { font-size: 0.85rem }
 button.primary { background: var(--amber); color: #2b1d16 }
+
+/* art/coat.stet has the same colors, for the canvases. */
+.bully { --frill: #ef6547 }
+.coward { --frill: #f3c94f }
+.proud { --frill: #b488ee }
+.stubborn { --frill: #4fade3 }
+.yours { --frill: var(--ivory) }
+.unseen { --frill: #55505c }
+.style-name { color: var(--frill) }
+
+.yield { background: #4a403a; color: var(--ivory) }
+.lock_horns { background: #2f7563; color: var(--ivory) }
+.bellow { background: #f8e7c0; color: #2b1d16 }
+.paw { background: #f0a543; color: #2b1d16 }
+.charge { background: #b93a2c; color: var(--ivory) }
+
+@media (max-width: 56rem) {
+  main { grid-template-columns: minmax(0, 1fr); padding: 0.5rem }
+}

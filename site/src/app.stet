@@ -1,9 +1,16 @@
 // Horns and Bluster: a betting duel against a herd whose bluffing habits are inherited.
+import widgets/tooltips
 import ./views/controls { Controls }
+import ./views/masthead { Masthead }
 import ./views/ring { Ring }
+import ./views/rival { RivalNotes }
+import ./views/standings { Standings }
 
 view Page() {
   <main class="dark">
+    <Masthead/>
     <section class="panel contest" aria-label="The contest"><Ring/><Controls/></section>
+    <aside><RivalNotes/><Standings/></aside>
+    <tooltips.Tooltips/>
   </main>
 }

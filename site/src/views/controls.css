@@ -10,11 +10,6 @@ button { height: 3.5rem; font-size: 1.05rem; font-weight: 700 }
 .move small { min-height: 1.25em; color: inherit; font-size: 0.8rem; font-weight: 400 }
 .move:hover:enabled { filter: brightness(1.12) }
 .move:disabled { opacity: 0.35 }
-.yield { background: #4a403a; color: var(--ivory) }
-.lock_horns { background: #2f7563; color: var(--ivory) }
-.bellow { background: #f6dca4; color: #2b1d16 }
-.paw { background: #f5bb5c; color: #2b1d16 }
-.charge { background: #f0913a; color: #2b1d16 }
 
 @media (max-width: 40rem) {
   p { min-height: 4.5rem }

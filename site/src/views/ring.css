@@ -1,5 +1,5 @@
 .ring { position: relative; container-type: inline-size }
-canvas { display: block; width: 100%; aspect-ratio: 920 / 450; max-height: max(58dvh, 15rem) }
+canvas { display: block; width: 100%; min-height: 100%; aspect-ratio: 920 / 450; max-height: max(50dvh, 15rem) }
 
 .plate {
   position: absolute;

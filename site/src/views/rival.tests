@@ -1,0 +1,23 @@
+import test_tabs { css }
+import ../rules/players { play_until }
+import ../visits { choose, open_game }
+
+with test_tabs
+
+test "the notes show how the rival's kind plays each card" {
+  tab = open_game(4)
+  expect tab.texts(css("#notes h2")) == ["Umber Coward"]
+  expect tab.texts(css(".playbook dd:first-of-type .paw")) == ["7", "8", "9", "10"]
+  expect tab.texts(css(".playbook dd:last-of-type .lock_horns")) == ["8", "9", "10"]
+}
+
+test "at night nothing names the rival until the contest is over" {
+  (game, steps) = play_until(4, Style.proud.founder, it => it.is_dark())
+  tab = open_game(4, steps: steps)
+  expect not tab.screen().contains(game.rival().name)
+  expect tab.texts(css(".odds li")) == ["Bully 9", "Coward 9", "Proud 8", "Stubborn 9"]
+  expect tab.count(css("#standings .unseen")) == 35
+  choose(tab, "Yield")
+  expect tab.screen().contains(game.rival().name)
+  expect tab.count(css("#standings .unseen")) == 0
+}
