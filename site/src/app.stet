@@ -1,6 +1,7 @@
 // Horns and Bluster: a betting duel against a herd whose bluffing habits are inherited.
 import widgets/tooltips
 import ./views/controls { Controls }
+import ./views/family_chart { FamilyChart }
 import ./views/masthead { Masthead }
 import ./views/ring { Ring }
 import ./views/rival { RivalNotes }
@@ -11,6 +12,7 @@ view Page() {
     <Masthead/>
     <section class="panel contest" aria-label="The contest"><Ring/><Controls/></section>
     <aside><RivalNotes/><Standings/></aside>
+    <FamilyChart/>
     <tooltips.Tooltips/>
   </main>
 }

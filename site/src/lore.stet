@@ -1,7 +1,7 @@
 // What the page says about the herd and its styles.
 import ./rules/game { Game }
 import ./rules/habits { Style }
-import ./rules/herd { you }
+import ./rules/herd { Herd, Seat, you }
 
 pub table portrait(style: Style) -> Str {
   :bully    => "Threatens with almost any card. Lock horns and call the bluff."
@@ -10,20 +10,41 @@ pub table portrait(style: Style) -> Str {
   :stubborn => "Hardly ever yields. Don't bluff it, and make it pay when you're strong."
 }
 
-// Where the player's rival comes from.
-pub fn pedigree(game: Game) -> Text {
-  rival = game.rival()
-  seat = rival.parent else return "One of the founders"
-  parent = game.generations[game.season.number - 2].animals[seat]
-  descent = if seat == you {
+// Where an animal comes from. Generations count from 0.
+pub fn pedigree(generations: [Herd], generation: Int, seat: Seat) -> Text {
+  animal = generations[generation].animals[seat]
+  parent_seat = animal.parent else return "One of the founders"
+  parent = generations[generation - 1].animals[parent_seat]
+  descent = if parent_seat == you {
     "Your own calf"
-  } else if rival.is_kin {
+  } else if animal.is_kin {
     "Your descendant, by {parent.name}"
   } else {
     "Calf of {parent.name}"
   }
 
-  if rival.is_throwback { "{descent}, and a throwback" } else { descent }
+  if animal.is_throwback { "{descent}, and a throwback" } else { descent }
+}
+
+pub fn rival_pedigree(game: Game) -> Text {
+  pedigree(game.generations, game.season.number - 1, game.season.round.rival_seat())
+}
+
+pub fn introduction(generations: [Herd], generation: Int, seat: Seat) -> Text {
+  if seat == you { return "You. The white lines lead to your descendants." }
+  animal = generations[generation].animals[seat]
+  "{animal.name}, {animal.habits.style().name}. {pedigree(generations, generation, seat)}."
+}
+
+// The family chart in words, for someone who can't see it.
+pub fn chronicle(generations: [Herd]) -> Text {
+  var sentences = List<Text>()
+  for i, herd in generations {
+    counts = Style.all.map(style => "{herd.count(style)} {style.name}")
+    sentences.push("Generation {i + 1}: {counts.join(", ")}.")
+  }
+
+  sentences.join(" ")
 }
 
 // Places count from 0, so place 0 is "1st".

@@ -10,8 +10,10 @@ test "a rival's parent is named from the season before" {
   (founding, _) = play_until(5, habits, game => game.phase == :hatching)
   (game, _) = play_until(5, habits, game => game.season.number == 2 and not game.rival().is_kin)
   parent = founding.season.herd.animals[game.rival().parent else panic("it has a parent")]
-  expect pedigree(founding) == "One of the founders"
-  expect pedigree(game).starts_with("Calf of {parent.name}")
+  expect rival_pedigree(founding) == "One of the founders"
+  expect rival_pedigree(game).starts_with("Calf of {parent.name}")
   (reunion, _) = play_until(5, habits, it => it.rival().parent == you)
-  expect pedigree(reunion).starts_with("Your own calf")
+  expect rival_pedigree(reunion).starts_with("Your own calf")
 }
+
+expect chronicle(Game(1).generations) == "Generation 1: 9 bully, 9 coward, 8 proud, 9 stubborn."

@@ -9,7 +9,7 @@ button { height: 3.5rem; font-size: 1.05rem; font-weight: 700 }
 .move { flex: 1; display: grid; place-content: center; gap: 0; border: 0; line-height: 1.25; box-shadow: inset 0 -3px #0004 }
 .move small { min-height: 1.25em; color: inherit; font-size: 0.8rem; font-weight: 400 }
 .move:hover:enabled { filter: brightness(1.12) }
-.move:disabled { opacity: 0.35 }
+.move:disabled { opacity: 0.25 }
 
 @media (max-width: 40rem) {
   p { min-height: 4.5rem }

@@ -29,7 +29,7 @@ pub view RivalNotes() {
     } else {
       <hgroup>
         <h2>"{@rival.name} " <StyleName kind={@rival.habits.style()}/></h2>
-        <p>{lore.pedigree(play.current)}</p>
+        <p>{lore.rival_pedigree(play.current)}</p>
       </hgroup>
       <p>{lore.portrait(@rival.habits.style())}</p>
       <Playbook kind={@rival.habits.style()} limit={play.current.contest().standoff().limit}/>

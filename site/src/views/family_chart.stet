@@ -1,0 +1,82 @@
+// The family chart, with its key and a caption for the animal under the pointer.
+import browser
+import ../art/chart { Grid, column_count }
+import ../art/pen { fit }
+import ../lore
+import ../play
+import ../rules/family { Spot, lay_out }
+import ../rules/game { season_count }
+import ../rules/habits { Style }
+import ../rules/season { weather_of }
+import ./rival { StyleName }
+
+var pointed: Spot? = none
+
+live generations = play.current.generations
+live columns = lay_out(@generations)
+
+live picked: Spot? = if @pointed is some(spot) and spot.column < @generations.size {
+  spot
+} else {
+  none
+}
+
+live shown_column = @picked?.column else (@generations.size - 1)
+
+task paint {
+  restart on play.beat, @picked
+
+  await next_draw()
+  canvas = document.element("canvas#chart")
+  context = canvas.get_context("2d") else return
+  loop {
+    (width, height) = fit(canvas, context)
+    chart.draw(context, Grid { width, height }, @generations, @columns, @picked)
+    await Window.wait_for(["resize"])
+  }
+}
+
+fn point(event: PointerEvent) {
+  @pointed = Grid { width: event.width, height: event.height }.spot_at(event.x, event.y)
+}
+
+pub view FamilyChart() {
+  live herd = @generations[@shown_column]
+
+  <section class="panel padded" id="family" aria-label="Family chart">
+    <div class="top">
+      <h2>"Family chart"</h2>
+      <p class="muted">
+        if @picked is some(spot) {
+          {lore.introduction(@generations, spot.column, @columns[spot.column][spot.row].seat)}
+        } else {
+          "Each dot is an animal. Point at one to trace its line."
+        }
+      </p>
+      <ul>
+        for kind in Style.all { <li><StyleName kind={kind}/>" {@herd.count(kind)}"</li> }
+        <li><b class="style-name yours">"Your kin"</b>" {@herd.kin_count()}"</li>
+      </ul>
+    </div>
+    <canvas
+      id="chart"
+      role="img"
+      aria-label={lore.chronicle(@generations)}
+      on.pointerdown={point(event)}
+      on.pointermove={point(event)}
+      on.pointerleave={if not event.touch { @pointed = none }}
+    ></canvas>
+    <ol aria-hidden="true">
+      for column in 0..column_count {
+        <li class.shown={column == @shown_column}>
+          if column == season_count {
+            "Heirs"
+          } else {
+            "{column + 1}"
+            <span>" {weather_of(column + 1).name}"</span>
+          }
+        </li>
+      }
+    </ol>
+  </section>
+}

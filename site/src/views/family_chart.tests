@@ -1,0 +1,49 @@
+import test_tabs { BrowserTab, css, wait }
+import ../art/coat { style_color }
+import ../art/color { Color, ivory }
+import ../rules/players { play_until }
+import ../visits { choose, open_game }
+
+with test_tabs
+
+// There are 13 columns, and 36 rows of 6 pixels.
+fn position(tab: BrowserTab, column: Int, row: Int) -> (F64, F64) {
+  (tab.bounding_box(css("#chart")).width * (F64(column) + 0.5) / 13.0, 6.0 * F64(row) + 3.0)
+}
+
+test "when the eggs hatch, the chart gains a dot of the right color for each calf" {
+  (hatched, steps) = play_until(5, Style.bully.founder, game => game.phase == :hatching)
+  tab = open_game(5, steps: steps[..steps.size - 1])
+  choose(tab, "Hatch the eggs")
+  x = position(tab, 1, 0).0
+  dots = List.filled_by(35, i => {
+    pixel = tab.color_at(css("#chart"), x, 6.0 * F64(i) + 9.0)
+    Color { red: F64(pixel.r), green: F64(pixel.g), blue: F64(pixel.b) }
+  })
+
+  calves = hatched.youngest()
+  expect dots.count(dot => dot == ivory) == hatched.score()
+  for kind in Style.all {
+    strangers = calves.rivals().count(calf => calf.habits.style() == kind and not calf.is_kin)
+    expect dots.count(dot => dot == style_color(kind)) == strangers
+  }
+
+  expect tab.texts(css("#family ul li"))[0] == "Bully {calves.count(:bully)}"
+}
+
+test "pointing at a founder names it, and counts its generation" {
+  (game, steps) = play_until(5, Style.bully.founder, it => it.season.number == 3)
+  tab = open_game(5, steps: steps)
+  tab.resize(1280, 1000)
+  (x, y) = position(tab, 0, 1)
+  tab.point_at(css("#chart"), x, y)
+  expect tab.texts(css("#family p"))
+    == ["{game.generations[0].animals[2].name}, bully. One of the founders."]
+  expect tab.texts(css("#family ul li"))
+    == ["Bully 9", "Coward 9", "Proud 8", "Stubborn 9", "Your kin 0"]
+
+  // A season that's still to come has nobody to name.
+  tab.point_at(css("#chart"), position(tab, 9, 1).0, y)
+  wait(250ms)
+  expect tab.texts(css("#family .shown")) == ["3 autumn"]
+}
