@@ -1,7 +1,7 @@
 // What the page says about the herd and its styles.
 import ./rules/game { Game }
 import ./rules/habits { Style }
-import ./rules/herd { Herd, Seat, you }
+import ./rules/herd { Herd, Seat, litter_at, litters, you }
 
 pub table portrait(style: Style) -> Str {
   :bully    => "Threatens with almost any card. Lock horns and call the bluff."
@@ -63,4 +63,49 @@ pub fn place_name(place: Int) -> Text {
 
 pub fn calves(count: Int) -> Text {
   if count == 0 { "no calves" } else { count.with_noun("calf", "calves") }
+}
+
+table plural(style: Style) -> Str {
+  :bully    => "bullies"
+  :coward   => "cowards"
+  :proud    => "proud"
+  :stubborn => "stubborn"
+}
+
+// A headline about the style that gained the most, and a sentence to go under it.
+pub fn trend(parents: Herd, young: Herd) -> (Text, Text) {
+  style = Style.all.max_by(it => young.count(it) - parents.count(it)) else panic("there are styles")
+  (before, after) = (parents.count(style), young.count(style))
+  if before == after {
+    return ("The herd holds steady", "No style gained any ground.")
+  }
+
+  news = if 2 * after > young.rivals().size { "rule the valley" } else { "are on the rise" }
+  (
+    "The {plural(style)} {news}",
+    "They go from {before} to {after} of your {young.rivals().size} rivals.",
+  )
+}
+
+pub fn season_result(game: Game) -> Text {
+  place = game.your_place()
+  "You came {place_name(place)}, and have {calves(litter_at(place))}."
+}
+
+pub fn your_legacy(game: Game) -> Text {
+  seen = "Your moves mark you as one of the {plural(game.youngest().animals[you].habits.style())}"
+  if litter_at(game.your_place()) == 0 {
+    "{seen}, but only the top {litters.size} pass their habits on."
+  } else {
+    "{seen}, and those are the habits that you pass on."
+  }
+}
+
+// An ordinary animal would have about 12 calves in twelve seasons.
+pub table title(score: Int) -> Str {
+  0..=5   => "A Footnote in the Fossil Record"
+  6..=11  => "One of the Herd"
+  12..=17 => "A Respected Elder"
+  18..=23 => "The Terror of the Ferns"
+  else    => "The Ancestor of Legends"
 }

@@ -9,7 +9,9 @@ const beat_length = 1s
 
 var first_journal = new_journal()
 live saved = storage.slot("game", @first_journal, on.outside_change: resume())
+live best = storage.slot("best", 0)
 
+pub live best_score = @best.value
 pub var current = @saved.value.replay()
 
 // This counts entrances and moves, so that the picture can tell when to start acting one out.
@@ -24,6 +26,14 @@ pub fn can_play(move: Move) -> Bool {
 pub fn take_step(step: Step) {
   if @is_busy or not @current.step(step) { return }
   @saved.change(journal => journal.steps.push(step))
+  if @current.phase == :finished { @best.set(max(@best.value, @current.score())) }
+  play_out()
+}
+
+pub fn start_over() {
+  journal = new_journal()
+  @saved.set(journal)
+  @current = journal.replay()
   play_out()
 }
 

@@ -4,6 +4,7 @@ import ../rules/game { Game }
 import ./acting { impact }
 import ./duel
 import ./motion { pulse }
+import ./nursery
 import ./pen { Pen }
 import ./valley { Light }
 
@@ -26,6 +27,11 @@ pub fn draw(pen: Pen, size: (F64, F64), game: Game, sky: Light, time: F64, clock
   }
 
   valley.draw_backdrop(pen, sky, game.season.weather(), clock)
-  duel.draw(pen, game, sky.tint, time, clock)
+  if game.is_season_over() {
+    nursery.draw(pen, game, sky.tint, time, clock)
+  } else {
+    duel.draw(pen, game, sky.tint, time, clock)
+  }
+
   valley.draw_foreground(pen, sky, game.season.weather(), clock)
 }

@@ -63,7 +63,9 @@ fn draw_ancestry(pen: Pen, grid: Grid, spots: [Spot]) {
     line(pen, path, highlight, 2.5)
   }
 
-  for spot in spots { dot(pen, grid.x(spot.column), grid.y(spot.row), 4.5, highlight) }
+  for spot in spots {
+    dot(pen, grid.x(spot.column), grid.y(spot.row), 4.5, highlight)
+  }
 }
 
 fn descent(grid: Grid, parent_row: Int, calf: Spot) -> Text {

@@ -99,6 +99,19 @@ pub fn draw_distant(pen: Pen, pose: Pose, coat: Coat, light: Color) {
   })
 }
 
+// Just the head, with buds for horns.
+pub fn draw_hatchling(pen: Pen, coat: Coat, light: Color) {
+  paint = paints(coat, light)
+  oval(pen, 14.0, 30.0, (42.0, 40.0), paint.shade)
+  at(pen, -2.0, -32.0, -0.42, () => draw_frill(pen, coat.pattern, paint))
+  at(pen, 24.0, 20.0, 0.15, () => part(pen, jaw, paint.hide.mix(paint.bone, 0.25)))
+  part(pen, skull, paint.hide)
+  part(pen, beak, paint.shade)
+  part(pen, "M30 -33 Q56 -68 50 -25Z M68 -14 Q84 -36 83 -7Z", paint.bone)
+  oval(pen, 32.0, -6.0, (15.0, 12.5), ivory)
+  oval(pen, 35.0, -6.0, (9.5, 8.0), ink)
+}
+
 fn part(pen: Pen, outline: Str, color: Color) {
   shape(pen, outline, color)
   line(pen, outline, color.mix(ink, 0.7), 2.5)

@@ -1,6 +1,8 @@
 // What has just happened, and the buttons for what the player can do about it.
+import ../lore
 import ../play
 import ../rules/contest { Move }
+import ../rules/game { season_count }
 import ../words
 
 pub view Controls() {
@@ -17,7 +19,14 @@ pub view Controls() {
           <strong>{words.verdict(@game)}</strong>
           <span>{words.payout(@game)}</span>
         }
-        :hatching | :finished => <strong>"Season {@game.season.number} is over."</strong>
+        :hatching => {
+          <strong>{lore.season_result(@game)}</strong>
+          <span>{lore.your_legacy(@game)}</span>
+        }
+        :finished => {
+          <strong>"You had {lore.calves(@game.score())} in twelve seasons."</strong>
+          <span>"The last generation has {@game.youngest().kin_count()} of your kin."</span>
+        }
       }
     </p>
     <div class="buttons">
@@ -26,8 +35,14 @@ pub view Controls() {
         :settled => <GoOn
           label={if @game.season.hour == :night { "Hatch the eggs" } else { "Next contest" }}
         />
-        :hatching => <GoOn label="Next season"/>
-        :finished => {}
+        :hatching => <GoOn
+          label={
+            if @game.season.number == season_count { "See your legacy" } else { "Next season" }
+          }
+        />
+        :finished => <button class="primary" disabled={play.is_busy} on.click={play.start_over()}>
+          "Play again"
+        </button>
       }
     </div>
   </div>

@@ -1,8 +1,22 @@
 // The title, how far the game has gone, and the score.
+import icons { Icon }
+import widgets/dialog
 import ../play
 import ../rules/game { season_count }
 import ../rules/season { Hour }
 import ../words { capitalized }
+
+fn ask_to_start_over() {
+  detail = "This game and its family chart will be lost."
+  if await dialog.confirm(
+    "Start with a new herd?",
+    detail: detail,
+    accept: "Start over",
+    decline: "Keep playing",
+  ) {
+    play.start_over()
+  }
+}
 
 pub view Masthead() {
   live now = play.current.season
@@ -18,7 +32,23 @@ pub view Masthead() {
         <dd>{capitalized(@now.hour.name)}</dd>
       </div>
       <div><dt>"Ferns to win"</dt><dd>"{@now.weather().ferns} energy"</dd></div>
-      <div><dt>"Your calves"</dt><dd id="score">"{play.current.score()}"</dd></div>
+      <div>
+        <dt>"Your calves"</dt>
+        <dd id="score">
+          "{play.current.score()}"
+          if play.best_score > 0 { <small>" (best {play.best_score})"</small> }
+        </dd>
+      </div>
     </dl>
+    <div class="tools">
+      <button
+        class="ghost icon"
+        aria-label="New herd"
+        data-tip="New herd"
+        on.click={await ask_to_start_over()}
+      >
+        <Icon name={icons.rotate_ccw}/>
+      </button>
+    </div>
   </header>
 }

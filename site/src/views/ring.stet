@@ -7,6 +7,7 @@ import ../play
 import ../rules/contest { Card }
 import ../rules/herd { you }
 import ../words
+import ./report { Banner }
 
 // Every act is over after this many seconds.
 const curtain = 10.0
@@ -35,7 +36,9 @@ fn animate(canvas: HTMLCanvasElement) {
   }
 }
 
-fn wanted_light() -> Light { light_at(play.current.season.hour) }
+fn wanted_light() -> Light {
+  light_at(if play.current.is_season_over() { :morning } else { play.current.season.hour })
+}
 
 pub view Ring() {
   live game = play.current
@@ -50,7 +53,9 @@ pub view Ring() {
       aria-label="The herd in its valley"
       on.mount={await animate(element)}
     ></canvas>
-    if not @game.is_season_over() {
+    if @game.is_season_over() {
+      <Banner/>
+    } else {
       <Plate
         id="you"
         name="You"

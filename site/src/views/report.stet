@@ -1,0 +1,80 @@
+// The results of a season that has just ended.
+import fields
+import extra/data_table
+import ../lore
+import ../play
+import ../rules/game { Game }
+import ../rules/habits { Style }
+import ../rules/herd { litter_at, standings, you }
+import ./rival { StyleName }
+
+data Placing { place: Int, name: Text, style: Text, energy: Int, calves: Int, is_yours: Bool }
+Placing is fields.Fields
+
+fn placings(game: Game) -> List<Placing> {
+  energy = game.energy()
+  var rows = List<Placing>()
+  for place, seat in standings(energy) {
+    // The habits that the player showed this season are recorded in the new generation.
+    animal = if seat == you { game.youngest().animals[you] } else { game.season.herd.animals[seat] }
+    rows.push(Placing {
+      place: place + 1,
+      name: animal.name,
+      style: animal.habits.style().name,
+      energy: energy[seat],
+      calves: litter_at(place),
+      is_yours: seat == you,
+    })
+  }
+
+  rows
+}
+
+pub view Results() {
+  live rows = placings(play.current)
+  live columns = [
+    data_table.column("place", "#", width: 48),
+    data_table.column("name", "Name", sortable: false, width: 74),
+    data_table.column("style", "Style", width: 80),
+    data_table.column("energy", "Energy", sortable: false, width: 58),
+    data_table.column("calves", "Calves", sortable: false, width: 58),
+  ]
+  live table = data_table.table(@rows, row => row.name, @columns, is_paged: false)
+
+  <section class="panel" id="results">
+    <data_table.Table table={@table} label="The season's results" cards={false} class="placings">
+      view cell(row, field) {
+        if field == "name" {
+          <span class.your-row={row.is_yours}>{row.name}</span>
+        } else if field == "style" and Style.from_name(row.style) is some(kind) {
+          <StyleName kind={kind}/>
+        } else {
+          "{@table.cell_text(row, field)}"
+        }
+      }
+    </data_table.Table>
+  </section>
+}
+
+// This is written across the sky, over the nests.
+pub view Banner() {
+  live lines = lore.trend(play.current.season.herd, play.current.youngest())
+
+  <div class="banner">
+    if play.current.phase == :finished {
+      <h2>{lore.title(play.current.score())}</h2>
+      <ol class="litters" aria-label="Your calves in each season">
+        for i, litter in play.current.your_litters key i {
+          kind = play.current.generations[i + 1].animals[you].habits.style()
+          <li class={kind.name} data-tip="Season {i + 1}: {kind.name}, {lore.calves(litter)}">
+            <b>"{litter}"</b>
+          </li>
+        }
+      </ol>
+      <p>"Your calves each season, in the color of the style you played"</p>
+    } else {
+      <h2>{@lines.0}</h2>
+      <p>{@lines.1}</p>
+    }
+  </div>
+}
