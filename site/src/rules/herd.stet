@@ -121,5 +121,6 @@ fn Animal.calf(self, seat: Seat, name: Str, edit rng: Rng) -> Animal {
     @habits.passed_on(edit rng)
   }
 
-  Animal { name, habits: inherited, parent: seat, is_throwback, is_kin: @is_kin }
+  own_name = if name == @name { "{name} II" } else { "{name}" }
+  Animal { name: own_name, habits: inherited, parent: seat, is_throwback, is_kin: @is_kin }
 }

@@ -44,6 +44,14 @@ test "about one calf in ten is a throwback" {
   expect 110 <= throwbacks <= 170
 }
 
+test "no calf has just its parent's name" (seed: u32) {
+  var rng = random.new(seed)
+  herd = Herd.founders(edit rng)
+  for calf in herd.bred(rising(), Style.bully.founder, edit rng).rivals() {
+    expect calf.parent.map(seat => herd.animals[seat].name) != calf.name
+  }
+}
+
 test "more energy never means fewer calves" (seed: u32) {
   var rng = random.new(seed)
   energy = List.filled_by(herd_size, _ => Size(rng.below(30)))
