@@ -1,6 +1,8 @@
 // Horns and Bluster: a betting duel against a herd whose bluffing habits are inherited.
 import widgets/dialog
+import widgets/shortcuts
 import widgets/tooltips
+import ./keys
 import ./play
 import ./views/controls { Controls }
 import ./views/family_chart { FamilyChart }
@@ -11,7 +13,12 @@ import ./views/rival { RivalNotes }
 import ./views/standings { Standings }
 
 view Page() {
-  <main class="dark">
+  var listener = shortcuts.Listener()
+
+  <main
+    class="dark"
+    on.keydown={if @listener.press(event, keys.commands()) is some(step) { play.take_step(step) }}
+  >
     <Masthead/>
     <section class="panel contest" aria-label="The contest"><Ring/><Controls/></section>
     <aside>

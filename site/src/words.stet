@@ -56,6 +56,10 @@ pub fn commentary(game: Game) -> Text {
 
 pub fn prompt(game: Game) -> Str {
   duel = game.contest()
+  if duel.moves.is_empty() and game.season.number == 1 and game.season.hour == :dawn {
+    return "Cards run from 1 to 10, and your rival can't see yours. Scare it off, or be stronger when horns meet."
+  }
+
   if duel.moves.is_empty() { return "Make a threat, or yield the ferns." }
   if Move.all.any(move => move.threat is not none and duel.allows(move)) {
     "Yield, lock horns to compare cards, or make a greater threat."

@@ -2,6 +2,7 @@ header { grid-column: 1 / -1; display: flex; flex-wrap: wrap; align-items: cente
 h1 { margin: 0; color: var(--ivory); font-size: clamp(1.2rem, 2.4vw, 1.7rem) }
 em, #score { color: var(--amber) }
 em { font-weight: 400 }
+.tools { display: flex; gap: 0.25rem }
 
 dl { display: flex; justify-content: space-between; gap: clamp(0.5rem, 3vw, 2.5rem); margin: 0 }
 dl div { display: block }

@@ -5,6 +5,7 @@ import ../play
 import ../rules/game { season_count }
 import ../rules/season { Hour }
 import ../words { capitalized }
+import ./help { Help }
 
 fn ask_to_start_over() {
   detail = "This game and its family chart will be lost."
@@ -19,6 +20,7 @@ fn ask_to_start_over() {
 }
 
 pub view Masthead() {
+  var shows_help = false
   live now = play.current.season
 
   <header>
@@ -41,6 +43,7 @@ pub view Masthead() {
       </div>
     </dl>
     <div class="tools">
+      <button on.click={@shows_help = true}>"How to play"</button>
       <button
         class="ghost icon"
         aria-label="New herd"
@@ -51,4 +54,5 @@ pub view Masthead() {
       </button>
     </div>
   </header>
+  if @shows_help { <Help on.close={@shows_help = false}/> }
 }
