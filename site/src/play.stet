@@ -3,6 +3,7 @@ import storage
 import ./rules/contest { Move }
 import ./rules/game { Step }
 import ./rules/journal { Journal }
+import ./sound
 
 // How long the page lingers on an entrance or a move before the next thing happens.
 const beat_length = 1s
@@ -55,8 +56,10 @@ action play_out() {
   restart if running
 
   loop {
+    sound.announce(@current)
+    if @current.phase == :settled { return }
     @beat += 1
     await sleep(beat_length)
-    if not @current.advance() or @current.phase != :dueling { return }
+    if not @current.advance() { return }
   }
 }

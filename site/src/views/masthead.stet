@@ -4,6 +4,7 @@ import widgets/dialog
 import ../play
 import ../rules/game { season_count }
 import ../rules/season { Hour }
+import ../sound
 import ../words { capitalized }
 import ./help { Help }
 
@@ -44,6 +45,15 @@ pub view Masthead() {
     </dl>
     <div class="tools">
       <button on.click={@shows_help = true}>"How to play"</button>
+      <button
+        class="ghost icon"
+        aria-label="Mute"
+        data-tip="Sound"
+        aria-pressed={sound.is_muted}
+        on.click={sound.toggle()}
+      >
+        <Icon name={if sound.is_muted { icons.volume_x } else { icons.volume_2 }}/>
+      </button>
       <button
         class="ghost icon"
         aria-label="New herd"

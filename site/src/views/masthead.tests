@@ -21,3 +21,10 @@ test "a new herd in the middle of a move leaves nothing of the old contest" {
   tab.reload()
   expect tab.texts(css(".plate")) == plates
 }
+
+test "muting outlasts a reload" {
+  tab = open_game(5)
+  tab.click("Mute")
+  tab.reload()
+  expect tab.attribute("Mute", "aria-pressed") == "true"
+}
