@@ -60,7 +60,7 @@ pub fn prompt(game: Game) -> Str {
     return "Cards run from 1 to 10, and your rival can't see yours. Scare it off, or be stronger when horns meet."
   }
 
-  if duel.moves.is_empty() { return "Make a threat, or yield the ferns." }
+  if duel.moves.is_empty() { return "Make a threat, or yield." }
   if Move.all.any(move => move.threat is not none and duel.allows(move)) {
     "Yield, lock horns to compare cards, or make a greater threat."
   } else {
@@ -83,7 +83,7 @@ pub fn verdict(game: Game) -> Text {
     if yours < theirs {
       "Your {yours} scared off {rival}'s {theirs}!"
     } else {
-      "{rival} wisely yields."
+      "{rival} yields to your {yours}."
     }
   } else if yours > theirs {
     "You let {rival}'s {theirs} scare off your {yours}!"

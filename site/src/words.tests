@@ -18,7 +18,7 @@ test "each way to win is told with its cards and its gain" {
     == "Your 9 beats Yew's 3! You gain 14 energy: 12 from your rival and 2 from the ferns."
   expect told(13, [:charge])
     == "Your 3 scared off Willow's 6! You gain 3 energy: 1 from your rival and 2 from the ferns."
-  expect verdict(after(4, [:bellow])) == "Umber wisely yields."
+  expect verdict(after(4, [:bellow])) == "Umber yields to your 8."
 }
 
 test "each way to lose or draw is told too" {

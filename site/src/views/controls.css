@@ -9,10 +9,10 @@ button { height: 3.5rem; font-size: 1.05rem; font-weight: 700 }
 .move { flex: 1; display: grid; place-content: center; gap: 0; border: 0; line-height: 1.25; box-shadow: inset 0 -3px #0004 }
 .move small { min-height: 1.25em; color: inherit; font-size: 0.8rem; font-weight: 400 }
 .move:hover:enabled { filter: brightness(1.12) }
-.move:disabled { opacity: 0.25 }
+.move:disabled { opacity: 1; background: #1d1714; color: #85786e; box-shadow: none }
 
 @media (max-width: 40rem) {
-  p { min-height: 4.5rem }
+  p { min-height: 5.6rem }
   p strong { font-size: 1.1rem }
   .move { flex-basis: 30% }
   .yield, .lock_horns { flex-basis: 45% }

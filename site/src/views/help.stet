@@ -33,9 +33,9 @@ pub view Help(on.close) {
           "between their five contests. Each gets a 1 or 2, a 3 or 4, and so on, in any order."
         </p>
         <p>
-          "The {litters.size} with the most energy have calves, and ties go to the elder, which is you. "
+          "The {litters.size} with the most energy have calves, and you win any tie. "
           "The calves replace everyone else. Most take after their parent, and "
-          <b>"yours will play the way you did."</b>
+          <b>"yours copy the way you played."</b>
         </p>
       </div>
       <div>

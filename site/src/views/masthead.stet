@@ -32,7 +32,9 @@ pub view Masthead() {
       </div>
       <div>
         <dt>"Contest {Int(@now.hour) + 1} of {Hour.all.size}"</dt>
-        <dd>{capitalized(@now.hour.name)}</dd>
+        <dd>
+          if play.current.is_season_over() { "Hatching" } else { {capitalized(@now.hour.name)} }
+        </dd>
       </div>
       <div><dt>"Ferns to win"</dt><dd>"{@now.weather().ferns} energy"</dd></div>
       <div>

@@ -1,4 +1,4 @@
-ol { position: relative; flex: 1; display: flex; gap: 1px; min-height: 5rem; margin: 0; padding: 0 }
+ol { position: relative; flex: 1; display: flex; gap: 1px; min-height: 6.5rem; margin-top: 0.5rem; margin-bottom: 0; padding: 0 }
 li { position: relative; flex: 1; display: block; min-width: 0; margin: 0 }
 i { position: absolute; inset: auto 0 1rem; min-height: 2px; border-radius: 2px 2px 0 0; background: var(--frill); transition: height 0.5s }
 .yours::before { content: "▼"; position: absolute; bottom: 100%; left: 50%; translate: -50%; font: 0.6rem / 1.3 sans-serif }
