@@ -108,6 +108,12 @@ pub fn Contest.play(edit self, move: Move) -> Bool {
 
   claim @fighter(mover.other()) == (old self).fighter(mover.other())
   claim if result and move == :lock_horns { @opener.stake == @answerer.stake }
+  claim if result and move == :yield { @winner() == mover.other() }
+  claim if result and move == :lock_horns {
+    every side: Side {
+      (@winner() == side) == (@fighter(side).card > @fighter(side.other()).card)
+    }
+  }
 
   if not @allows(move) { return false }
   @ending = match move {

@@ -111,7 +111,14 @@ claim every place in 0..herd_size {
   earning_places.count(other => other == place) == litter_at(place)
 }
 
-fn parents(order: [Seat]) -> List<Seat> { earning_places.map(place => order[place]) }
+// Each calf's parent, given the standings.
+fn parents(order: [Seat]) -> List<Seat> {
+  require order.size == herd_size
+  claim result.size == herd_size - 1
+  claim every calf, place in earning_places { result[calf] == order[place] }
+
+  earning_places.map(place => order[place])
+}
 
 fn Animal.calf(self, seat: Seat, name: Str, edit rng: Rng) -> Animal {
   is_throwback = rng.below(throwback_odds) == 0
