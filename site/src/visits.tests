@@ -1,6 +1,7 @@
 // Ways to open the page at a known point in a known game, which the page tests share.
 import json
 import test_tabs { BrowserTab, css, open_blank_tab, wait }
+import ./art/color { Color }
 import ./rules/game { Step }
 import ./rules/journal { Journal }
 
@@ -19,3 +20,14 @@ pub fn choose(tab: BrowserTab, button: Str) {
 }
 
 pub fn headline(tab: BrowserTab) -> Text { tab.texts(css(".controls strong")).join("") }
+
+pub fn pixel(tab: BrowserTab, canvas: Str, x: F64, y: F64) -> Color {
+  found = tab.color_at(css(canvas), x, y)
+  Color { red: F64(found.r), green: F64(found.g), blue: F64(found.b) }
+}
+
+// A pixel's parts are rounded, so it seldom equals a mixed color.
+pub fn looks_like(found: Color, wanted: Color) -> Bool {
+  error = found - wanted
+  error.red.abs() + error.green.abs() + error.blue.abs() < 6.0
+}

@@ -1,8 +1,8 @@
 import test_tabs { BrowserTab, css, wait }
 import ../art/coat { style_color }
-import ../art/color { Color, ivory }
+import ../art/color { ink, ivory }
 import ../rules/players { play_until }
-import ../visits { choose, open_game }
+import ../visits { choose, looks_like, open_game, pixel }
 
 with test_tabs
 
@@ -16,16 +16,14 @@ test "when the eggs hatch, the chart gains a dot of the right color for each cal
   tab = open_game(5, steps: steps[..steps.size - 1])
   choose(tab, "Hatch the eggs")
   x = position(tab, 1, 0).0
-  dots = List.filled_by(35, i => {
-    pixel = tab.color_at(css("#chart"), x, 6.0 * F64(i) + 9.0)
-    Color { red: F64(pixel.r), green: F64(pixel.g), blue: F64(pixel.b) }
-  })
-
+  dots = List.filled_by(35, i => pixel(tab, "#chart", x, 6.0 * F64(i) + 9.0))
+  bands = List.filled_by(35, i => pixel(tab, "#chart", x + 20.0, 6.0 * F64(i) + 9.0))
   calves = hatched.youngest()
   expect dots.count(dot => dot == ivory) == hatched.score()
   for kind in Style.all {
     strangers = calves.rivals().count(calf => calf.habits.style() == kind and not calf.is_kin)
     expect dots.count(dot => dot == style_color(kind)) == strangers
+    expect bands.count(it => looks_like(it, style_color(kind).mix(ink, 0.52))) == calves.count(kind)
   }
 
   expect tab.texts(css("#family ul li"))[0] == "Bully {calves.count(:bully)}"

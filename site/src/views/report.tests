@@ -11,6 +11,13 @@ test "a season's results give the player's place and calves, and the next season
   tab = open_game(5, steps: steps)
   expect headline(tab) == "You came 15th, and have 1 calf."
   expect tab.texts(css("tr:has(.your-row) td")) == ["15", "You", "Proud", "{energy[you]}", "1"]
+  most = energy.max() else 0
+  winner = game.generations[0].animals[energy.find(most) else 0]
+  expect tab.texts(css("tbody td"))[..5].join(" ").lower_ascii()
+    == "1 {winner.name.lower_ascii()} {winner.habits.style().name} {most} 5"
+  expect tab.is_visible(
+    "Your moves mark you as one of the proud, and those are the habits that you pass on."
+  )
   expect tab.texts(css(".banner h2")) == ["The stubborn are on the rise"]
   tab.click("Next season")
   expect tab.texts(css("header dd")) == ["Summer", "Dawn", "6 energy", "1"]

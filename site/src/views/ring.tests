@@ -4,7 +4,7 @@ import ../art/color { Color, hex }
 import ../rules/game { Game }
 import ../rules/habits { Style }
 import ../rules/players { play_until }
-import ../visits { open_game }
+import ../visits { looks_like, open_game, pixel }
 
 with test_tabs
 
@@ -22,9 +22,7 @@ fn open_still(is_ready: fn(Game) -> Bool) -> (Game, BrowserTab) {
 fn shows(tab: BrowserTab, x: F64, y: F64, wanted: Color) -> Bool {
   box = tab.bounding_box(css("#arena"))
   zoom = box.width / 920.0
-  pixel = tab.color_at(css("#arena"), box.width / 2.0 + x * zoom, box.height + y * zoom)
-  error = wanted - Color { red: F64(pixel.r), green: F64(pixel.g), blue: F64(pixel.b) }
-  error.red.abs() + error.green.abs() + error.blue.abs() < 6.0
+  looks_like(pixel(tab, "#arena", box.width / 2.0 + x * zoom, box.height + y * zoom), wanted)
 }
 
 test "there's a bead on each side for each unit that it has staked" {

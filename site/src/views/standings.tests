@@ -16,4 +16,5 @@ test "losing everything earns nothing" {
   tab = open_game(2, steps: [:play(:charge)])
   expect tab.is_visible("Ending the season there earns no calves.")
   expect tab.attribute(css("#standings li:has(.yours)"), "data-tip") == "You: 0 energy"
+  expect tab.attribute(css("#standings .yours"), "style") == "height: 0%;"
 }
