@@ -62,3 +62,11 @@ test "more energy never means fewer calves" (seed: u32) {
     for b in 0..herd_size { expect energy[a] <= energy[b] or calves[a] >= calves[b] }
   }
 }
+
+test "a throwback has all the habits of a founder, and can be any of them" (habits: Habits) {
+  var rng = random.new(1)
+  parent = Animal { name: "Tor", habits }
+  calves = List.filled_by(600, _ => parent.calf(1, "Tuff", edit rng))
+  throwbacks = calves.filter(calf => calf.is_throwback).map(calf => calf.habits)
+  expect Set.of(throwbacks) == Set.of(Style.all.map(style => style.founder))
+}
