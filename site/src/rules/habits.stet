@@ -94,15 +94,34 @@ pub data Choice { card: Card, standoff: Standoff, move: Move }
 // The player has no habits to pass on but the ones that they show. These are the habits that would
 // have made the most of the same choices, and among those, the nearest to the ones shown before.
 pub fn shown_by(choices: [Choice], before: Habits) -> Habits {
+  claim result.fits_best(choices, before)
+
   best = every_habit().min_by(habits => (habits.misses(choices), habits.distance(before)))
   best else before
 }
 
+pub spec fn Habits.fits_best(self, choices: [Choice], before: Habits) -> Bool {
+  every other: Habits {
+    @agreement(choices) > other.agreement(choices)
+      or (@agreement(choices) == other.agreement(choices)
+        and @distance(before) <= other.distance(before))
+  }
+}
+
+// How many of these choices an animal with these habits would have made too.
+pub spec fn Habits.agreement(self, choices: [Choice]) -> Int {
+  choices.count(choice => @choose(choice.card, choice.standoff) == choice.move)
+}
+
 fn Habits.misses(self, choices: [Choice]) -> Int {
+  claim result == choices.size - @agreement(choices)
+
   choices.count(choice => @choose(choice.card, choice.standoff) != choice.move)
 }
 
 fn every_habit() -> List<Habits> {
+  claim every habits: Habits { result.has(habits) }
+
   var all = List<Habits>()
   for bluff in 0..=6 {
     for pride in 5..=top_card {

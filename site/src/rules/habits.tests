@@ -60,3 +60,10 @@ test "steady play is copied exactly" (habits: Habits, hands: List<(Card, Stage)>
 
   expect shown_by(choices, Style.coward.founder).misses(choices) == 0
 }
+
+// The claims about inheritance measure by this, so they can't check it.
+test "each habit's notches count toward a distance" {
+  one = Habits { bluff: 6, pride: 5, caution: 7, temper: 1 }
+  other = Habits { bluff: 2, pride: 7, caution: 0, temper: 2 }
+  expect one.distance(other) == 4 + 2 + 7 + 1 and other.distance(one) == 4 + 2 + 7 + 1
+}
