@@ -106,9 +106,20 @@ pub fn Contest.play(edit self, move: Move) -> Bool {
     @fighter(mover).stake > max(old @opener.stake, old @answerer.stake)
   }
 
+  claim if result and move.threat is some(stage) {
+    @stage == stage
+      and @fighter(mover).stake == min(stage.price, min(@opener.energy, @answerer.energy))
+  }
+
+  // They take turns, until one yields or their horns meet.
+  claim if result {
+    @turn != mover and @is_over() == (move is :yield | :lock_horns)
+  }
+
   claim @fighter(mover.other()) == (old self).fighter(mover.other())
   claim if result and move == :lock_horns { @opener.stake == @answerer.stake }
   claim if result and move == :yield { @winner() == mover.other() }
+  claim if move == :yield { @fighter(mover) == (old self).fighter(mover) }
   claim if result and move == :lock_horns {
     every side: Side {
       (@winner() == side) == (@fighter(side).card > @fighter(side.other()).card)
@@ -151,6 +162,9 @@ pub fn Contest.winner(self) -> Side? {
 pub fn Contest.gain(self, side: Side, ferns: Int) -> Int {
   require ferns >= 0
   claim result >= -@fighter(side).stake
+  claim if @winner() == side { result == @fighter(side.other()).stake + ferns }
+  claim if @winner() == side.other() { result == -@fighter(side).stake }
+  claim if @winner() is none { result == ferns / 2 }
 
   winner = @winner() else return ferns / 2
   if winner == side { @fighter(side.other()).stake + ferns } else { -@fighter(side).stake }
