@@ -78,6 +78,9 @@ pub fn standings(energy: [Size]) -> List<Seat> {
 }
 
 pub fn all_seats() -> List<Seat> {
+  claim result.size == herd_size and every i, seat in result { seat == i }
+  claim every seat: Seat { result.has(seat) }
+
   var seats = List<Seat>()
   for seat in 0..herd_size { seats.push(seat) }
   seats

@@ -25,6 +25,39 @@ pub type Round {
   // The energy that limits an animal's stake is the energy that it really has.
   claim is_funded(@yours, @energy)
   claim every bout in @others { is_funded(bout, @energy) }
+  claim @yours.opener == you or @yours.answerer == you
+  claim has_everyone_once([@yours] + @others)
+  // Once a round is dealt, nobody gets another card, another rival or more energy.
+  claim every method {
+    @energy == old @energy and @others == old @others and every side: Side {
+      @yours.seat(side) == (old @yours).seat(side)
+        and @yours.contest.fighter(side).card == (old @yours).contest.fighter(side).card
+    }
+  }
+
+spec fn has_everyone_once(bouts: [Bout]) -> Bool {
+  (every seat: Seat {
+    any bout in bouts { bout.has(seat) }
+  })
+    and every i, bout in bouts {
+      bout.opener != bout.answerer and every earlier in 0..i {
+        not bouts[earlier].has(bout.opener) and not bouts[earlier].has(bout.answerer)
+      }
+    }
+}
+
+spec fn Bout.has(self, seat: Int) -> Bool { @opener == seat or @answerer == seat }
+
+pub spec fn Round.bouts(self) -> [Bout] { [@yours] + @others }
+
+// Whether each animal is holding the card that `cards` has for its seat.
+pub spec fn Round.is_dealt(self, cards: [Card]) -> Bool {
+  every bout in @bouts() {
+    every side: Side {
+      cards.get(bout.seat(side)) == bout.contest.fighter(side).card
+    }
+  }
+}
 
 // `energy` and `cards` have an entry for each seat.
 pub fn Round.deal(
@@ -36,22 +69,43 @@ pub fn Round.deal(
 ) -> Round {
   require energy.size == herd_size and cards.size == herd_size
   claim result.energy == energy
+  claim result.is_dealt(cards)
+  claim result.your_side() == your_side
+  claim result.yours.contest.moves.is_empty() and not result.yours.contest.is_over()
 
   line = line_up(your_side, edit rng)
   var others = List<Bout>()
   for pair in 1..herd_size / 2 {
+    invariant others.size == pair - 1
+    invariant every i, bout in others {
+      bout.opener == line[2 * i + 2] and bout.answerer == line[2 * i + 3]
+    }
+
     var bout = pair_off(line[2 * pair], line[2 * pair + 1], energy, cards)
     while not bout.contest.is_over() { bout.move_by_habit(herd) }
     others.push(bout)
   }
 
-  Round { energy, yours: pair_off(line[0], line[1], energy, cards), others }
+  yours = pair_off(line[0], line[1], energy, cards)
+  spec bouts = [yours] + others
+  prove every i, bout in bouts {
+    bout.opener == line[2 * i] and bout.answerer == line[2 * i + 1]
+  }
+
+  prove every i, seat in line { bouts[i / 2].has(seat) }
+  Round { energy, yours, others }
 }
 
 // The seats in a random order, except that the player is in the first pair.
 fn line_up(your_side: Side, edit rng: Rng) -> List<Seat> {
+  claim result.size == herd_size and result[Int(your_side)] == you
+  claim every seat: Seat { result.has(seat) }
+  claim result.all_distinct(seat => seat)
+
   var line = all_seats().filter(seat => seat != you)
+  prove every seat: Seat { seat == you or line.has(seat) }
   rng.shuffle(edit line)
+  prove every seat: Seat { seat == you or line.has(seat) }
   line.insert(Int(your_side), you)
   line
 }
@@ -82,6 +136,7 @@ pub fn Round.is_your_turn(self) -> Bool {
 pub fn Round.play(edit self, move: Move) -> Bool {
   claim result == (old @is_your_turn() and old @yours.contest.allows(move))
   claim if not result { identical(self, old self) }
+  claim if result { @yours.contest.moves == old @yours.contest.moves + [move] }
 
   @is_your_turn() and @yours.contest.play(move)
 }
@@ -99,6 +154,11 @@ pub fn Round.move_rival(edit self, herd: Herd) {
 // Each animal's energy once every contest has been paid out.
 pub fn Round.energy_after(self, ferns: u8) -> List<Size> {
   claim result.size == herd_size
+  claim every bout in @bouts() {
+    every side: Side {
+      result[bout.seat(side)] == @energy[bout.seat(side)] + bout.contest.gain(side, ferns)
+    }
+  }
 
   var energy = @energy
   pay_out(@yours, ferns, edit energy)
