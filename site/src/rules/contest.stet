@@ -70,6 +70,17 @@ pub type Contest {
     waiting = if @turn == :opener { @answerer } else { @opener }
     waiting.stake == min(@stage.price, min(@opener.energy, @answerer.energy))
   }
+  // The moves tell the whole story, so a claim can look back at any turn.
+  claim @turn == mover_at(@moves.size)
+  claim if @ending is none { @stage == stage_at(@moves, @moves.size) }
+
+// Turns count from 0.
+pub spec fn mover_at(turn: Int) -> Side {
+  if turn % 2 == 0 { :opener } else { :answerer }
+}
+
+// How far a contest with these moves had gone when this turn began.
+pub spec fn stage_at(moves: [Move], turn: Int) -> Stage { moves.get(turn - 1)?.threat else :stare }
 
 pub fn Contest.new(cards: (Card, Card), energies: (Int, Int)) -> Contest {
   require energies.0 >= 1 and energies.1 >= 1

@@ -1,6 +1,6 @@
 // The habits that an animal is born with, and how they turn a card into a move.
 import random { Rng }
-import ./contest { Card, Contest, Move, Standoff, top_card }
+import ./contest { Card, Contest, Move, Side, Standoff, mover_at, stage_at, top_card }
 
 pub type Bluff = Int where 0 <= it <= 6
 pub type Pride = Int where 5 <= it <= top_card
@@ -55,6 +55,14 @@ fn greatest_threat(standoff: Standoff, furthest_stage: Int) -> Move? {
 // The move that an animal with these habits makes when it's its turn.
 pub fn Habits.next_move(self, contest: Contest) -> Move {
   @choose(contest.fighter(contest.turn).card, contest.standoff())
+}
+
+// Whether every move that one side has made is the one that these habits choose.
+pub spec fn Habits.explains(self, contest: Contest, side: Side) -> Bool {
+  every turn, move in contest.moves {
+    standoff = Standoff { ..contest.standoff(), stage: stage_at(contest.moves, turn) }
+    if mover_at(turn) == side { move == @choose(contest.fighter(side).card, standoff) }
+  }
 }
 
 // Two contests that look alike to an animal get the same move, whatever its rival holds.

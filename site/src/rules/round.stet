@@ -25,6 +25,7 @@ pub type Round {
   // The energy that limits an animal's stake is the energy that it really has.
   claim is_funded(@yours, @energy)
   claim every bout in @others { is_funded(bout, @energy) }
+  claim every bout in @others { bout.contest.is_over() }
   claim @yours.opener == you or @yours.answerer == you
   claim has_everyone_once([@yours] + @others)
   // Once a round is dealt, nobody gets another card, another rival or more energy.
@@ -59,6 +60,17 @@ pub spec fn Round.is_dealt(self, cards: [Card]) -> Bool {
   }
 }
 
+// Whether every animal but the player has made just the moves that its own habits choose.
+pub spec fn Round.follows_habits(self, herd: Herd) -> Bool {
+  every bout in @bouts() { bout.follows_habits(herd) }
+}
+
+spec fn Bout.follows_habits(self, herd: Herd) -> Bool {
+  every side: Side {
+    @seat(side) == you or herd.animals[@seat(side)].habits.explains(@contest, side)
+  }
+}
+
 // `energy` and `cards` have an entry for each seat.
 pub fn Round.deal(
   herd: Herd,
@@ -70,6 +82,7 @@ pub fn Round.deal(
   require energy.size == herd_size and cards.size == herd_size
   claim result.energy == energy
   claim result.is_dealt(cards)
+  claim result.follows_habits(herd)
   claim result.your_side() == your_side
   claim result.yours.contest.moves.is_empty() and not result.yours.contest.is_over()
 
@@ -116,6 +129,8 @@ fn pair_off(opener: Seat, answerer: Seat, energy: [Size], cards: [Card]) -> Bout
 }
 
 fn Bout.move_by_habit(edit self, herd: Herd) {
+  claim if (old self).follows_habits(herd) { @follows_habits(herd) }
+
   mover = herd.animals[@seat(@contest.turn)]
   _ = @contest.play(mover.habits.next_move(@contest))
 }

@@ -31,6 +31,7 @@ pub type Season {
   hands: List<List<Card>>,
   your_choices: List<Choice> = [],
 }
+  claim @round.follows_habits(@herd)
 
 pub fn Season.new(number: Int, herd: Herd, edit rng: Rng) -> Season {
   hands = List.filled_by(herd_size, _ => deal_hand(edit rng))
