@@ -1,6 +1,6 @@
 // A season, in which one generation plays five rounds.
 import random { Rng }
-import ./contest { Card, Move, Side }
+import ./contest { Card, Move, Side, Stage }
 import ./habits { Choice, Habits, shown_by }
 import ./herd { Herd, herd_size, you }
 import ./round { Round }
@@ -31,18 +31,51 @@ pub type Season {
   hands: List<List<Card>>,
   your_choices: List<Choice> = [],
 }
+  claim @number >= 1
   claim @round.follows_habits(@herd)
+  claim @round.your_side() == your_side(@number, @hour)
+  // Each animal plays through one fair hand, a card to a round.
+  claim @hands.size == herd_size and every hand in @hands { is_fair(hand) }
+  claim @round.is_dealt(@hands.map(hand => hand[Int(@hour)]))
+  claim every method {
+    @number == old @number and @herd == old @herd and @hands == old @hands
+  }
+  // Only a move of the player's changes the record of their moves.
+  claim every method except [play] { @your_choices == old @your_choices }
+  claim every method except [begin_next_round] {
+    @hour == old @hour and @round.energy == old @round.energy
+  }
+  // Nobody is ever too tired to bellow.
+  claim every energy in @round.energy { energy >= Stage.bellow.price }
+
+spec fn is_fair(hand: [Card]) -> Bool {
+  hand.size == 5 and every pair in 1..=5 {
+    any card in hand { (card + 1) / 2 == pair }
+  }
+}
 
 pub fn Season.new(number: Int, herd: Herd, edit rng: Rng) -> Season {
+  proved require number >= 1
+  claim result.number == number and result.herd == herd and result.is_fresh()
+
   hands = List.filled_by(herd_size, _ => deal_hand(edit rng))
   energy = List.filled(herd_size, Size(starting_energy))
   round = Round.deal(herd, energy, hands.map(hand => hand[0]), your_side(number, :dawn), edit rng)
   Season { number, herd, round, hands }
 }
 
+pub spec fn Season.is_fresh(self) -> Bool {
+  @hour == :dawn
+    and @your_choices.is_empty()
+    and @round.yours.contest.moves.is_empty()
+    and every energy in @round.energy { energy == starting_energy }
+}
+
 // Every hand has a 1 or a 2, a 3 or a 4, and so on. With the luck shared out like this, it's mostly
 // habits that tell the animals apart.
 fn deal_hand(edit rng: Rng) -> List<Card> {
+  claim is_fair(result)
+
   var hand = List.filled_by(Hour.all.size, pair => Card(2 * pair + 1 + rng.below(2)))
   rng.shuffle(edit hand)
   hand
@@ -58,6 +91,12 @@ pub fn weather_of(number: Int) -> Weather { Weather.all[(number - 1) % Weather.a
 pub fn Season.weather(self) -> Weather { weather_of(@number) }
 
 pub fn Season.play(edit self, move: Move) -> Bool {
+  spec before = old @round.yours.contest
+  spec made = Choice { card: before.fighter(before.turn).card, standoff: before.standoff(), move }
+  claim result == (old @round.is_your_turn() and before.allows(move))
+  claim if result { @round.yours.contest.moves == before.moves + [move] }
+  claim if result { @your_choices == old @your_choices + [made] } else { identical(self, old self) }
+
   choice = Choice {
     card: @round.your_fighter().card,
     standoff: @round.yours.contest.standoff(),
@@ -71,10 +110,26 @@ pub fn Season.play(edit self, move: Move) -> Bool {
 
 pub fn Season.move_rival(edit self) { @round.move_rival(@herd) }
 
-pub fn Season.energy_after_round(self) -> List<Size> { @round.energy_after(@weather().ferns) }
+pub fn Season.energy_after_round(self) -> List<Size> {
+  claim every bout in @round.bouts() {
+    every side: Side {
+      result.get(bout.seat(side))
+        == @round.energy[bout.seat(side)] + bout.contest.gain(side, @weather().ferns)
+    }
+  }
+
+  @round.energy_after(@weather().ferns)
+}
 
 pub fn Season.begin_next_round(edit self, edit rng: Rng) {
   require @hour != :night
+  claim Int(@hour) == Int(old @hour) + 1
+  claim @round.your_side() != old @round.your_side()
+
+  // Each animal keeps all of its energy, however much that is.
+  claim every seat, left in (old self).energy_after_round() {
+    @round.energy[seat] == left + grazing
+  }
 
   energy = @energy_after_round().map(left => Size(left + grazing))
   @hour = Hour.all[Int(@hour) + 1]
