@@ -23,6 +23,30 @@ pub type Game {
   // The calves that the player earned in each season that has ended.
   pub readonly your_litters: List<Int> = [],
 }
+  claim 1 <= @season.number <= season_count
+  claim if @phase != :dueling { @season.round.yours.contest.is_over() }
+  claim if @phase == :finished { @season.number == season_count }
+  // The family chart has the herd that's playing, and once the season is over, its calves.
+  claim @generations.get(@season.number - 1) == @season.herd
+  claim if @phase is :hatching | :finished {
+    @generations.size == @season.number + 1 and @season.begets(@generations[@season.number])
+  } else {
+    @generations.size == @season.number
+  }
+  // The score counts the calves that the player really had.
+  claim @your_litters.size == @generations.size - 1
+  claim every i, litter in @your_litters { litter == @generations[i + 1].litter_of(you) }
+  // A herd only ever gives way to the calves of the season that it has played out.
+  claim every method {
+    if @season.number == old @season.number {
+      @season.herd == old @season.herd
+    } else {
+      @season.number == old @season.number + 1
+        and (old @season).begets(@season.herd)
+        and @season.is_fresh()
+    }
+  }
+  claim every method { (old @generations).is_prefix_of(@generations) }
 
 pub fn Game.new(seed: Int) -> Game {
   var rng = random.new(seed)
@@ -51,6 +75,25 @@ pub fn Game.your_place(self) -> Int {
 // Returns false if the step can't be taken now.
 pub fn Game.step(edit self, step: Step) -> Bool {
   claim if not result { identical(self, old self) }
+  claim result == match step {
+    :play(move) => old @season.round.is_your_turn() and old @contest().allows(move)
+    :go_on => old @phase is :settled | :hatching
+  }
+
+  claim if result and step is :play(move) { @contest().moves == old @contest().moves + [move] }
+
+  // Going on leads to the next round, then the hatching, and then the next season or the end.
+  claim if result and step == :go_on {
+    if old @season.hour != :night {
+      @phase == :dueling and Int(@season.hour) == Int(old @season.hour) + 1
+    } else if old @phase == :settled {
+      @phase == :hatching and @season == old @season
+    } else if old @season.number < season_count {
+      @phase == :dueling and @season.number == old @season.number + 1
+    } else {
+      @phase == :finished
+    }
+  }
 
   if step is :play(move) { return @season.play(move) }
   match @phase {
@@ -71,6 +114,8 @@ pub fn Game.step(edit self, step: Step) -> Bool {
 }
 
 fn Game.hatch(edit self) {
+  proved require @phase == :settled and @season.hour == :night
+
   @your_litters.push(litter_at(@your_place()))
   @generations.push(@season.offspring(edit @rng))
   @phase = :hatching
@@ -79,6 +124,9 @@ fn Game.hatch(edit self) {
 // Does the next thing that doesn't need the player, which is the rival's move or the payout.
 // Returns false if there's no such thing.
 pub fn Game.advance(edit self) -> Bool {
+  claim result == (old @phase == :dueling and not old @season.round.is_your_turn())
+  claim if not result { identical(self, old self) }
+
   if @phase != :dueling or @season.round.is_your_turn() { return false }
   if @contest().is_over() { @phase = :settled } else { @season.move_rival() }
   true

@@ -123,6 +123,7 @@ pub fn Season.energy_after_round(self) -> List<Size> {
 
 pub fn Season.begin_next_round(edit self, edit rng: Rng) {
   require @hour != :night
+  proved require @round.yours.contest.is_over()
   claim Int(@hour) == Int(old @hour) + 1
   claim @round.your_side() != old @round.your_side()
 
@@ -137,7 +138,23 @@ pub fn Season.begin_next_round(edit self, edit rng: Rng) {
   @round = Round.deal(@herd, energy, cards, your_side(@number, @hour), edit rng)
 }
 
+pub spec fn Season.is_played_out(self) -> Bool {
+  @hour == :night and @round.yours.contest.is_over()
+}
+
+// Whether these calves were bred from this season's final energy, and from all of the player's
+// moves in it.
+pub spec fn Season.begets(self, calves: Herd) -> Bool {
+  your_habits = calves.animals[you].habits
+  @is_played_out()
+    and calves.is_bred_from(@herd, @energy_after_round(), your_habits)
+    and your_habits.fits_best(@your_choices, @herd.animals[you].habits)
+}
+
 pub fn Season.offspring(self, edit rng: Rng) -> Herd {
+  proved require @is_played_out()
+  claim @begets(result)
+
   your_habits = shown_by(@your_choices, @herd.animals[you].habits)
   @herd.bred(@energy_after_round(), your_habits, edit rng)
 }
