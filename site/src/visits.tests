@@ -5,8 +5,8 @@ import ./art/color { Color }
 import ./rules/game { Step }
 import ./rules/journal { Journal }
 
-pub fn open_game(seed: Int, steps: List<Step> = []) -> BrowserTab {
-  tab = open_blank_tab()
+pub fn open_game(seed: Int, steps: List<Step> = [], browser: Str = "tab") -> BrowserTab {
+  tab = open_blank_tab(browser: browser)
   tab.set_frame_rate(4)
   tab.store(:local, "game", json.encode(Journal { seed, steps }))
   tab.visit("/")

@@ -71,8 +71,8 @@ pub fn prompt(game: Game) -> Str {
 // How a contest ended, now that both cards are face up.
 pub fn verdict(game: Game) -> Text {
   round = game.season.round
-  (yours, theirs, rival) =
-    (round.your_fighter().card, round.rival_fighter().card, game.rival().name)
+  (yours, rival) = (game.your_card(), rival_name(game))
+  theirs = game.rival_card() else panic("a contest has no verdict until it's settled")
   some(:yielded(winner)) = game.contest().ending else {
     if yours == theirs { return "A dead heat, at {yours} each." }
     if yours > theirs { return "Your {yours} beats {rival}'s {theirs}!" }

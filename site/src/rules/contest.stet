@@ -48,7 +48,8 @@ pub fn Standoff.allows(self, move: Move) -> Bool {
 pub fn Standoff.stake_at(self, stage: Stage) -> Int { min(stage.price, @limit) }
 
 // `energy` is all that the animal brought to the contest, including what it has since staked.
-pub data Fighter { card: Card, energy: Int, stake: Int = Stage.stare.price }
+// Only the rules can read its card, so the page can't give that away.
+pub type Fighter { internal card: Card, pub energy: Int, pub stake: Int = Stage.stare.price }
 
 // A clash of equal cards has no winner.
 pub type Ending = yielded(winner: Side) | clashed(winner: Side?)

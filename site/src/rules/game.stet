@@ -1,7 +1,7 @@
 // A whole game of twelve seasons. Its seed and the player's steps decide everything in it.
 import json { Json }
 import random { Rng }
-import ./contest { Contest, Move }
+import ./contest { Card, Contest, Move, Side }
 import ./herd { Animal, Herd, litter_at, standings, you }
 import ./season { Season }
 
@@ -60,6 +60,22 @@ pub fn Game.rival(self) -> Animal { @season.herd.animals[@season.round.rival_sea
 pub fn Game.youngest(self) -> Herd { @generations[@generations.size - 1] }
 pub fn Game.score(self) -> Int { @your_litters.sum() }
 pub fn Game.is_season_over(self) -> Bool { @phase is :hatching | :finished }
+
+pub fn Game.your_card(self) -> Card {
+  claim any side: Side {
+    @season.round.yours.seat(side) == you and result == @contest().fighter(side).card
+  }
+
+  @season.round.your_fighter().card
+}
+
+// This is none while the card is face down.
+pub fn Game.rival_card(self) -> Card? {
+  claim if not @contest().is_over() { result is none }
+  claim if @phase == :settled { result == @season.round.rival_fighter().card }
+
+  if @phase == :dueling { none } else { @season.round.rival_fighter().card }
+}
 
 // At night, the player can't tell who the rival is until the contest is over.
 pub fn Game.is_dark(self) -> Bool { @season.hour == :night and @phase == :dueling }

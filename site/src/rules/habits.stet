@@ -53,7 +53,7 @@ fn greatest_threat(standoff: Standoff, furthest_stage: Int) -> Move? {
 }
 
 // The move that an animal with these habits makes when it's its turn.
-pub fn Habits.next_move(self, contest: Contest) -> Move {
+internal fn Habits.next_move(self, contest: Contest) -> Move {
   @choose(contest.fighter(contest.turn).card, contest.standoff())
 }
 

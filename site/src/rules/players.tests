@@ -1,4 +1,5 @@
 // Stand-ins for the player, which other tests share.
+import ./contest { Card }
 import ./game { Game, Step }
 import ./habits { Habits }
 
@@ -22,4 +23,20 @@ pub fn play_until(seed: Int, habits: Habits, is_done: fn(Game) -> Bool) -> (Game
 
 pub fn whole_game(seed: Int, habits: Habits) -> Game {
   play_until(seed, habits, played => played.phase == :finished).0
+}
+
+// Two seeds whose first contests differ only in the rival's card, which is `weak` in the first and
+// `strong` in the second. The rival is a bully.
+pub fn twin_seeds(weak: Card, strong: Card) -> (Int, Int) {
+  var weak_seeds = Map<(Text, Card), Int>()
+  for seed in 0..10_000 {
+    game = Game(seed)
+    if game.rival().habits.style() != :bully { continue }
+    looks = (game.rival().name, game.your_card())
+    card = game.season.round.rival_fighter().card
+    if card == weak { weak_seeds[looks] = seed }
+    if card == strong and weak_seeds.get(looks) is some(twin) { return (twin, seed) }
+  }
+
+  panic("no two seeds are alike")
 }

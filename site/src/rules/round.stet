@@ -148,7 +148,7 @@ pub fn Round.is_your_turn(self) -> Bool {
 }
 
 // Returns false if it isn't the player's turn, or the move isn't allowed.
-pub fn Round.play(edit self, move: Move) -> Bool {
+internal fn Round.play(edit self, move: Move) -> Bool {
   claim result == (old @is_your_turn() and old @yours.contest.allows(move))
   claim if not result { identical(self, old self) }
   claim if result { @yours.contest.moves == old @yours.contest.moves + [move] }
@@ -156,7 +156,7 @@ pub fn Round.play(edit self, move: Move) -> Bool {
   @is_your_turn() and @yours.contest.play(move)
 }
 
-pub fn Round.move_rival(edit self, herd: Herd) {
+internal fn Round.move_rival(edit self, herd: Herd) {
   require not @yours.contest.is_over() and not @is_your_turn()
   spec before = old self
   spec habits = herd.animals[before.rival_seat()].habits

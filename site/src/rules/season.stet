@@ -54,7 +54,7 @@ spec fn is_fair(hand: [Card]) -> Bool {
   }
 }
 
-pub fn Season.new(number: Int, herd: Herd, edit rng: Rng) -> Season {
+internal fn Season.new(number: Int, herd: Herd, edit rng: Rng) -> Season {
   proved require number >= 1
   claim result.number == number and result.herd == herd and result.is_fresh()
 
@@ -90,7 +90,7 @@ pub fn weather_of(number: Int) -> Weather { Weather.all[(number - 1) % Weather.a
 
 pub fn Season.weather(self) -> Weather { weather_of(@number) }
 
-pub fn Season.play(edit self, move: Move) -> Bool {
+internal fn Season.play(edit self, move: Move) -> Bool {
   spec before = old @round.yours.contest
   spec made = Choice { card: before.fighter(before.turn).card, standoff: before.standoff(), move }
   claim result == (old @round.is_your_turn() and before.allows(move))
@@ -108,7 +108,7 @@ pub fn Season.play(edit self, move: Move) -> Bool {
   true
 }
 
-pub fn Season.move_rival(edit self) { @round.move_rival(@herd) }
+internal fn Season.move_rival(edit self) { @round.move_rival(@herd) }
 
 pub fn Season.energy_after_round(self) -> List<Size> {
   claim every bout in @round.bouts() {
@@ -121,7 +121,7 @@ pub fn Season.energy_after_round(self) -> List<Size> {
   @round.energy_after(@weather().ferns)
 }
 
-pub fn Season.begin_next_round(edit self, edit rng: Rng) {
+internal fn Season.begin_next_round(edit self, edit rng: Rng) {
   require @hour != :night
   proved require @round.yours.contest.is_over()
   claim Int(@hour) == Int(old @hour) + 1
@@ -151,7 +151,7 @@ pub spec fn Season.begets(self, calves: Herd) -> Bool {
     and your_habits.fits_best(@your_choices, @herd.animals[you].habits)
 }
 
-pub fn Season.offspring(self, edit rng: Rng) -> Herd {
+internal fn Season.offspring(self, edit rng: Rng) -> Herd {
   proved require @is_played_out()
   claim @begets(result)
 

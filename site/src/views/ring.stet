@@ -59,14 +59,14 @@ pub view Ring() {
       <Plate
         id="you"
         name="You"
-        card={@round.your_fighter().card}
+        card={@game.your_card()}
         energy={@energy[you]}
         stake={if @is_dueling { @round.your_fighter().stake } else { none }}
       />
       <Plate
         id="rival"
         name={words.rival_name(@game)}
-        card={if @is_dueling { none } else { @round.rival_fighter().card }}
+        card={@game.rival_card()}
         energy={@energy[@round.rival_seat()]}
         stake={if @is_dueling { @round.rival_fighter().stake } else { none }}
       />
