@@ -1,7 +1,7 @@
 // What the page says about the herd and its styles.
 import ./rules/game { Game }
 import ./rules/habits { Style }
-import ./rules/herd { Herd, Seat, litter_at, litters, you }
+import ./rules/herd { Animal, Herd, Seat, litter_at, litters, you }
 
 pub table portrait(style: Style) -> Str {
   :bully    => "Threatens with almost any card. Lock horns and call the bluff."
@@ -11,8 +11,7 @@ pub table portrait(style: Style) -> Str {
 }
 
 // Where an animal comes from. Generations count from 0.
-pub fn pedigree(generations: [Herd], generation: Int, seat: Seat) -> Text {
-  animal = generations[generation].animals[seat]
+pub fn pedigree(generations: [Herd], generation: Int, animal: Animal) -> Text {
   parent_seat = animal.parent else return "One of the founders"
   parent = generations[generation - 1].animals[parent_seat]
   descent = if parent_seat == you {
@@ -26,14 +25,14 @@ pub fn pedigree(generations: [Herd], generation: Int, seat: Seat) -> Text {
   if animal.is_throwback { "{descent}, and a throwback" } else { descent }
 }
 
-pub fn rival_pedigree(game: Game) -> Text {
-  pedigree(game.generations, game.season.number - 1, game.season.round.rival_seat())
+pub fn rival_pedigree(game: Game, rival: Animal) -> Text {
+  pedigree(game.generations, game.season.number - 1, rival)
 }
 
 pub fn introduction(generations: [Herd], generation: Int, seat: Seat) -> Text {
   if seat == you { return "You. The white lines lead to your descendants." }
   animal = generations[generation].animals[seat]
-  "{animal.name}, {animal.habits.style().name}. {pedigree(generations, generation, seat)}."
+  "{animal.name}, {animal.habits.style().name}. {pedigree(generations, generation, animal)}."
 }
 
 // The family chart in words, for someone who can't see it.

@@ -1,4 +1,4 @@
-import ./rules/players { play_until }
+import ./rules/players { play_until, true_rival }
 
 test "places have their English names" {
   expect [0, 1, 2, 3, 10, 11, 12, 20, 31].map(place_name).join(" ")
@@ -8,12 +8,12 @@ test "places have their English names" {
 test "a rival's parent is named from the season before" {
   habits = Style.bully.founder
   (founding, _) = play_until(5, habits, game => game.phase == :hatching)
-  (game, _) = play_until(5, habits, game => game.season.number == 2 and not game.rival().is_kin)
-  parent = founding.season.herd.animals[game.rival().parent else panic("it has a parent")]
-  expect rival_pedigree(founding) == "One of the founders"
-  expect rival_pedigree(game).starts_with("Calf of {parent.name}")
-  (reunion, _) = play_until(5, habits, it => it.rival().parent == you)
-  expect rival_pedigree(reunion).starts_with("Your own calf")
+  (game, _) = play_until(5, habits, game => game.season.number == 2 and not true_rival(game).is_kin)
+  parent = founding.season.herd.animals[true_rival(game).parent else panic("it has a parent")]
+  expect rival_pedigree(founding, true_rival(founding)) == "One of the founders"
+  expect rival_pedigree(game, true_rival(game)).starts_with("Calf of {parent.name}")
+  (reunion, _) = play_until(5, habits, it => true_rival(it).parent == you)
+  expect rival_pedigree(reunion, true_rival(reunion)).starts_with("Your own calf")
 }
 
 expect chronicle(Game(1).generations) == "Generation 1: 9 bully, 9 coward, 8 proud, 9 stubborn."

@@ -1,23 +1,29 @@
 // The page has to look the same whatever the secrets are.
 import test_tabs { BrowserTab, css, wait }
+import ./art/coat { style_color }
 import ./art/color { Color }
-import ./rules/players { twin_seeds }
-import ./visits { open_game, pixel }
+import ./art/valley { light_at }
+import ./rules/game { Game }
+import ./rules/habits { Style }
+import ./rules/herd { Animal }
+import ./rules/players { play_until, true_rival, twin_seeds }
+import ./rules/season { Hour }
+import ./visits { looks_like, open_game, pixel }
 
 with test_tabs
 
-// The colors at a grid of points over the rival's half of the ring.
-fn rival_pixels(tab: BrowserTab) -> List<Color> {
+// The colors along a level line from `left` to the picture's right edge, in the valley's own units.
+fn scan(tab: BrowserTab, y: Int, left: Int, gap: Int) -> List<Color> {
   box = tab.bounding_box(css("#arena"))
   zoom = box.width / 920.0
-  var colors = List<Color>()
-  for x in 0..460 by 20 {
-    for y in -210..-20 by 20 {
-      colors.push(pixel(tab, "#arena", box.width / 2.0 + F64(x) * zoom, box.height + F64(y) * zoom))
-    }
-  }
+  List.filled_by((460 - left) / gap, i => {
+    pixel(tab, "#arena", box.width / 2.0 + F64(left + i * gap) * zoom, box.height + F64(y) * zoom)
+  })
+}
 
-  colors
+// The colors at a grid of points over the rival's half of the ring.
+fn rival_pixels(tab: BrowserTab) -> List<List<Color>> {
+  List.filled_by(10, row => scan(tab, -210 + 20 * row, 0, 20))
 }
 
 fn expect_alike(one: BrowserTab, other: BrowserTab) {
@@ -45,4 +51,58 @@ test "a rival looks the same whether it holds a 1 or a 10, until horns meet" {
   for tab in [weak, strong] { tab.click("Lock horns") }
   wait(3s)
   expect weak.screen() != strong.screen() and rival_pixels(weak) != rival_pixels(strong)
+}
+
+fn open_still(seed: Int, is_ready: fn(Game) -> Bool, browser: Str = "tab") -> BrowserTab {
+  tab = open_game(seed, steps: play_until(seed, Style.proud.founder, is_ready).1, browser: browser)
+  tab.resize(1280, 1000)
+  tab.set_reduced_motion(true)
+  wait(500ms)
+  tab
+}
+
+// By now a rival can be the player's kin. The player opens, so it hasn't moved yet.
+fn is_third_night(game: Game) -> Bool { game.season.number == 3 and game.season.hour == :night }
+
+fn meet_at_night(browser: Str, is_wanted: fn(Animal) -> Bool) -> BrowserTab {
+  var seed = 0
+  while not is_wanted(true_rival(play_until(seed, Style.proud.founder, is_third_night).0)) {
+    seed += 1
+  }
+
+  open_still(seed, is_third_night, browser: browser)
+}
+
+test "at night a rival looks the same whatever its style, and whether or not it's kin" {
+  set_time_limit(120s)
+  kin = meet_at_night("kin", rival => rival.is_kin)
+  (picture, name) = (rival_pixels(kin), kin.texts(css("#rival strong")))
+  for style in Style.all {
+    other = meet_at_night(style.name, rival => rival.habits.style() == style and not rival.is_kin)
+    expect rival_pixels(other) == picture and other.texts(css("#rival strong")) == name
+  }
+}
+
+// The player knows how many there are of each style, so the other 34 would tell the rival's.
+test "the distant pairs show their styles at dusk, and none at night" {
+  set_time_limit(120s)
+  hour = each(Hour.dusk, Hour.night)
+  tab = open_still(1, game => game.season.hour == hour)
+  tint = light_at(hour).tint
+
+  // These lines run through the frills of the three rows.
+  for y in [-282, -263, -238] {
+    colors = scan(tab, y, -440, 5)
+    frills = colors.count(
+      color => Style.all.any(style => looks_like(color, style_color(style).under(tint)))
+    )
+    shadows = colors.count(color => looks_like(color, coat.unseen.frill.under(tint)))
+    if hour == :night { expect frills == 0 and shadows >= 6 } else { expect frills >= 6 }
+  }
+}
+
+test "at night the standings name nobody but the player" {
+  tab = open_still(1, is_third_night)
+  expect tab.count(css("#standings li[data-tip^='Someone: ']")) == 35
+  expect tab.count(css("#standings li[data-tip^='You: ']")) == 1
 }

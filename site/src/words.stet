@@ -15,9 +15,7 @@ pub table move_name(move: Move) -> Str {
 
 pub fn style_name(style: Style) -> Text { capitalized(style.name) }
 
-pub fn rival_name(game: Game) -> Text {
-  if game.is_dark() { "A stranger" } else { game.rival().name }
-}
+pub fn rival_name(game: Game) -> Text { game.rival()?.name else "A stranger" }
 
 // What a move would cost the player, or why they can't make it.
 pub fn move_cost(game: Game, move: Move) -> Text {

@@ -22,7 +22,7 @@ pub fn draw(pen: Pen, game: Game, light: Color, time: F64, clock: F64) {
   }
 
   yours = game.season.round.your_side()
-  rival = coat_at(game, game.season.round.rival_seat())
+  rival = coat_in(game, game.season.round.yours, yours.other())
   draw_prize(pen, game.season.weather().ferns, light, clock)
   at(pen, 0.0, -56.0, 0.0, () => {
     pen.scale(-1, 1)
@@ -40,8 +40,8 @@ fn clearing(index: Int) -> (F64, F64, F64) {
   (x, -272.0 + 20.0 * row + 3.0 * row * row, 0.09 + 0.03 * row)
 }
 
-fn coat_at(game: Game, seat: Int) -> Coat {
-  if game.is_dark() { coat.unseen } else { coat.of(game.season.herd.animals[seat]) }
+fn coat_in(game: Game, bout: Bout, side: Side) -> Coat {
+  if game.animal_in(bout, side) is some(animal) { coat.of(animal) } else { coat.unseen }
 }
 
 // The other pairs repeat their last threat until the player's contest ends, and then end theirs.
@@ -57,7 +57,7 @@ fn draw_distant_bout(pen: Pen, game: Game, bout: Bout, light: Color, time: F64, 
 
   for side in Side.all {
     pose = acting.pose(act_of(bout.contest, side, moves), moment)
-    triceratops.draw_distant(pen, pose, coat_at(game, bout.seat(side)), light)
+    triceratops.draw_distant(pen, pose, coat_in(game, bout, side), light)
     pen.scale(-1, 1)
   }
 }

@@ -3,6 +3,7 @@ import json { Json }
 import random { Rng }
 import ./contest { Card, Contest, Move, Side }
 import ./herd { Animal, Herd, litter_at, standings, you }
+import ./round { Bout }
 import ./season { Season }
 
 pub const season_count = 12
@@ -56,7 +57,6 @@ pub fn Game.new(seed: Int) -> Game {
 }
 
 pub fn Game.contest(self) -> Contest { @season.round.yours.contest }
-pub fn Game.rival(self) -> Animal { @season.herd.animals[@season.round.rival_seat()] }
 pub fn Game.youngest(self) -> Herd { @generations[@generations.size - 1] }
 pub fn Game.score(self) -> Int { @your_litters.sum() }
 pub fn Game.is_season_over(self) -> Bool { @phase is :hatching | :finished }
@@ -79,6 +79,23 @@ pub fn Game.rival_card(self) -> Card? {
 
 // At night, the player can't tell who the rival is until the contest is over.
 pub fn Game.is_dark(self) -> Bool { @season.hour == :night and @phase == :dueling }
+
+// The animal on one side of a contest, or none if it's too dark to tell.
+pub fn Game.animal_in(self, bout: Bout, side: Side) -> Animal? {
+  claim (result is none) == (@season.hour == :night and @phase == :dueling)
+  claim if result is some(animal) { animal == @season.herd.animals[bout.seat(side)] }
+
+  if @is_dark() { none } else { @season.herd.animals[bout.seat(side)] }
+}
+
+pub fn Game.rival(self) -> Animal? {
+  claim if @season.hour == :night and not @contest().is_over() { result is none }
+  claim if not @is_dark() { result == @season.herd.animals[@season.round.rival_seat()] }
+
+  @animal_in(@season.round.yours, @season.round.your_side().other())
+}
+
+pub fn Game.rival_energy(self) -> Size { @energy()[@season.round.rival_seat()] }
 
 pub fn Game.energy(self) -> List<Size> {
   if @phase == :dueling { @season.round.energy } else { @season.energy_after_round() }

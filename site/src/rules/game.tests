@@ -1,5 +1,5 @@
 import ./habits { Habits, Style }
-import ./players { play_until, step_by, whole_game }
+import ./players { play_until, step_by, true_rival, whole_game }
 
 test "a game is twelve seasons, and the score is the player's calves" (seed: u16, habits: Habits) {
   game = whole_game(seed, habits)
@@ -34,7 +34,7 @@ test "every style has its waves, and none is sure to" {
 
 test "reading the rival's style earns more calves than any one style does" {
   best_fixed = Style.all.map(style => (total_score(_ => style.founder))).max() else 0
-  reader = total_score(game => match game.rival().habits.style() {
+  reader = total_score(game => match true_rival(game).habits.style() {
     :bully => Habits { bluff: 0, pride: 7, caution: 2, temper: 1 }
     :coward => Habits { bluff: 4, pride: 8, caution: 6, temper: 1 }
     :proud => Habits { bluff: 0, pride: 7, caution: 4, temper: 3 }

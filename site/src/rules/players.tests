@@ -2,6 +2,10 @@
 import ./contest { Card }
 import ./game { Game, Step }
 import ./habits { Habits }
+import ./herd { Animal }
+
+// Who the rival is, even in the dark.
+pub fn true_rival(game: Game) -> Animal { game.season.herd.animals[game.season.round.rival_seat()] }
 
 // The step that a player with these habits would take now.
 pub fn step_by(habits: Habits, game: Game) -> Step {
@@ -31,8 +35,8 @@ pub fn twin_seeds(weak: Card, strong: Card) -> (Int, Int) {
   var weak_seeds = Map<(Text, Card), Int>()
   for seed in 0..10_000 {
     game = Game(seed)
-    if game.rival().habits.style() != :bully { continue }
-    looks = (game.rival().name, game.your_card())
+    if true_rival(game).habits.style() != :bully { continue }
+    looks = (true_rival(game).name, game.your_card())
     card = game.season.round.rival_fighter().card
     if card == weak { weak_seeds[looks] = seed }
     if card == strong and weak_seeds.get(looks) is some(twin) { return (twin, seed) }

@@ -3,9 +3,10 @@ import random { Rng }
 import ./contest { Card, Contest, Fighter, Move, Side }
 import ./herd { Herd, Seat, all_seats, herd_size, you }
 
-pub data Bout { opener: Seat, answerer: Seat, contest: Contest }
+// Only the rules can read the seats, since they would tell who's who in the dark.
+pub type Bout { internal opener: Seat, internal answerer: Seat, pub contest: Contest }
 
-pub fn Bout.seat(self, side: Side) -> Seat {
+internal fn Bout.seat(self, side: Side) -> Seat {
   if side == :opener { @opener } else { @answerer }
 }
 
@@ -139,7 +140,7 @@ pub fn Round.your_side(self) -> Side {
   if @yours.opener == you { :opener } else { :answerer }
 }
 
-pub fn Round.rival_seat(self) -> Seat { @yours.seat(@your_side().other()) }
+internal fn Round.rival_seat(self) -> Seat { @yours.seat(@your_side().other()) }
 pub fn Round.your_fighter(self) -> Fighter { @yours.contest.fighter(@your_side()) }
 pub fn Round.rival_fighter(self) -> Fighter { @yours.contest.fighter(@your_side().other()) }
 
@@ -167,7 +168,7 @@ internal fn Round.move_rival(edit self, herd: Herd) {
 }
 
 // Each animal's energy once every contest has been paid out.
-pub fn Round.energy_after(self, ferns: u8) -> List<Size> {
+internal fn Round.energy_after(self, ferns: u8) -> List<Size> {
   claim result.size == herd_size
   claim every bout in @bouts() {
     every side: Side {

@@ -110,7 +110,7 @@ internal fn Season.play(edit self, move: Move) -> Bool {
 
 internal fn Season.move_rival(edit self) { @round.move_rival(@herd) }
 
-pub fn Season.energy_after_round(self) -> List<Size> {
+internal fn Season.energy_after_round(self) -> List<Size> {
   claim every bout in @round.bouts() {
     every side: Side {
       result.get(bout.seat(side))

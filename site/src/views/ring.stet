@@ -43,7 +43,6 @@ fn wanted_light() -> Light {
 pub view Ring() {
   live game = play.current
   live round = @game.season.round
-  live energy = @game.energy()
   live is_dueling = @game.phase == :dueling
 
   <div class="ring">
@@ -60,14 +59,14 @@ pub view Ring() {
         id="you"
         name="You"
         card={@game.your_card()}
-        energy={@energy[you]}
+        energy={@game.energy()[you]}
         stake={if @is_dueling { @round.your_fighter().stake } else { none }}
       />
       <Plate
         id="rival"
         name={words.rival_name(@game)}
         card={@game.rival_card()}
-        energy={@energy[@round.rival_seat()]}
+        energy={@game.rival_energy()}
         stake={if @is_dueling { @round.rival_fighter().stake } else { none }}
       />
     }

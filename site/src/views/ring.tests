@@ -3,7 +3,7 @@ import ../art/coat
 import ../art/color { Color, hex }
 import ../rules/game { Game }
 import ../rules/habits { Style }
-import ../rules/players { play_until }
+import ../rules/players { play_until, true_rival }
 import ../visits { looks_like, open_game, pixel }
 
 with test_tabs
@@ -34,7 +34,7 @@ test "there's a bead on each side for each unit that it has staked" {
 
 test "a rival has its style's hide by day, and can't be made out at night" {
   (game, tab) = open_still(it => it.season.hour == :morning)
-  expect shows(tab, 280.0, -130.0, coat.of(game.rival()).hide)
+  expect shows(tab, 280.0, -130.0, coat.of(true_rival(game)).hide)
   expect shows(tab, -280.0, -130.0, coat.yours.hide)
   (_, dark) = open_still(it => it.is_dark())
   expect shows(dark, 280.0, -130.0, coat.unseen.hide.under(light_at(:night).tint))

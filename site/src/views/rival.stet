@@ -10,10 +10,15 @@ pub view StyleName(kind: Style) {
 }
 
 pub view RivalNotes() {
-  live rival = play.current.rival()
-
   <section class="panel padded" id="notes" aria-label="Your rival">
-    if play.current.is_dark() {
+    if play.current.rival() is some(rival) {
+      <hgroup>
+        <h2>"{rival.name} " <StyleName kind={rival.habits.style()}/></h2>
+        <p>{lore.rival_pedigree(play.current, rival)}</p>
+      </hgroup>
+      <p>{lore.portrait(rival.habits.style())}</p>
+      <Playbook kind={rival.habits.style()} limit={play.current.contest().standoff().limit}/>
+    } else {
       <h2>"Who's there?"</h2>
       <p>"It's too dark to see frills. Your rival could be any of the herd, so play the odds."</p>
       <ul class="odds">
@@ -26,13 +31,6 @@ pub view RivalNotes() {
           </li>
         }
       </ul>
-    } else {
-      <hgroup>
-        <h2>"{@rival.name} " <StyleName kind={@rival.habits.style()}/></h2>
-        <p>{lore.rival_pedigree(play.current)}</p>
-      </hgroup>
-      <p>{lore.portrait(@rival.habits.style())}</p>
-      <Playbook kind={@rival.habits.style()} limit={play.current.contest().standoff().limit}/>
     }
   </section>
 }

@@ -1,5 +1,5 @@
 import test_tabs { css }
-import ../rules/players { play_until }
+import ../rules/players { play_until, true_rival }
 import ../visits { choose, open_game }
 
 with test_tabs
@@ -14,10 +14,10 @@ test "the notes show how the rival's kind plays each card" {
 test "at night nothing names the rival until the contest is over" {
   (game, steps) = play_until(4, Style.proud.founder, it => it.is_dark())
   tab = open_game(4, steps: steps)
-  expect not tab.screen().contains(game.rival().name)
+  expect not tab.screen().contains(true_rival(game).name)
   expect tab.texts(css(".odds li")) == ["Bully 9", "Coward 9", "Proud 8", "Stubborn 9"]
   expect tab.count(css("#standings .unseen")) == 35
   choose(tab, "Yield")
-  expect tab.screen().contains(game.rival().name)
+  expect tab.screen().contains(true_rival(game).name)
   expect tab.count(css("#standings .unseen")) == 0
 }
