@@ -1,0 +1,137 @@
+// A referee who follows whole games by README.md alone, with its own figures and its own books. The
+// player moves at random, and nothing here depends on what a seed deals.
+import json
+import random { Rng }
+import ./contest { Move, Stage, Standoff }
+import ./game { Game, Step }
+import ./habits { Choice, Style, shown_by }
+import ./herd { Herd }
+import ./journal { Journal }
+import ./round { Bout }
+
+// What the referee has noted in one season. The first two have an entry for each seat.
+data Books {
+  energy: List<Int> = List.filled(36, 12),
+  cards: List<List<Int>> = List.filled(36, List<Int>()),
+  your_choices: List<Choice> = [],
+}
+
+fn Books.follow(edit self, bout: Bout, herd: Herd, ferns: Int) {
+  seats = [bout.opener, bout.answerer]
+  cards = [bout.contest.opener.card, bout.contest.answerer.card]
+  limit = min(@energy[seats[0]], @energy[seats[1]])
+  moves = bout.contest.moves
+  var stakes = [1, 1], stage = Stage.stare
+  for turn, move in moves {
+    mover = turn % 2
+    standoff = Standoff { stage, limit }
+    if seats[mover] == 0 {
+      @your_choices.push(Choice { card: cards[mover], standoff, move })
+    } else {
+      expect move == herd.animals[seats[mover]].habits.choose(cards[mover], standoff)
+    }
+
+    stage = Stage.from_name(move.name) else stage
+    if move != :yield { stakes[mover] = min([1, 3, 6, 12][Int(stage)], limit) }
+  }
+
+  for me in 0..2 {
+    rival = 1 - me
+    has_yielded = moves.last() == :yield
+    wins = if has_yielded { moves.size % 2 == me } else { cards[me] > cards[rival] }
+    @cards[seats[me]].push(cards[me])
+    @energy[seats[me]] += if not has_yielded and cards[me] == cards[rival] {
+      ferns / 2
+    } else if wins {
+      stakes[rival] + ferns
+    } else {
+      -stakes[me]
+    }
+  }
+}
+
+fn Books.check_calves(self, elders: Herd, calves: Herd) {
+  your_habits = shown_by(@your_choices, elders.animals[0].habits)
+  expect calves.animals.size == 36 and calves.animals[0].habits == your_habits
+  for seat, energy in @energy {
+    place = @energy.count(other => other > energy) + @energy[..seat].count(other => other == energy)
+    litter = calves.animals.filter(calf => calf.parent == seat)
+    expect litter.size == ([5, 4, 4, 3, 3, 3, 2, 2, 2, 2, 1, 1, 1, 1, 1].get(place) else 0)
+    habits = if seat == 0 { your_habits } else { elders.animals[seat].habits }
+    for calf in litter {
+      if calf.is_throwback {
+        expect Style.all.any(style => style.founder == calf.habits)
+      } else {
+        expect calf.habits.distance(habits) <= 1
+      }
+    }
+  }
+}
+
+// A game, and what the page would have saved of it.
+data Sitting { game: Game, journal: Journal, whims: Rng }
+
+fn Sitting.new(seed: Int) -> Sitting {
+  Sitting { game: Game(seed), journal: Journal { seed }, whims: random.stream(seed, 1) }
+}
+
+fn Sitting.step(edit self, step: Step) {
+  expect @game.step(step)
+  @journal.steps.push(step)
+}
+
+// Does the next thing, which is chosen at random if it's up to the player.
+fn Sitting.step_at_random(edit self) {
+  if @game.advance() { return }
+  allowed = Move.all.filter(move => @game.contest().allows(move))
+  step: Step = if @whims.choice(allowed) is some(move) { :play(move) } else { :go_on }
+  @step(step)
+}
+
+test "a whole game agrees with the referee's books" (seed: u32) {
+  var sitting = Sitting(seed)
+  var herd = sitting.game.youngest()
+  for season in 0..12 {
+    var books = Books {}
+    expect sitting.game.season.herd == herd
+    for hour in 0..5 {
+      if hour > 0 {
+        for edit energy in books.energy { energy += 3 }
+      }
+
+      expect sitting.game.energy().map(it => Int(it)) == books.energy
+      while sitting.game.phase == :dueling { sitting.step_at_random() }
+      round = sitting.game.season.round
+      for bout in round.others + [round.yours] {
+        books.follow(bout, herd, [2, 6, 2, 0][season % 4])
+      }
+
+      expect sitting.game.energy().map(it => Int(it)) == books.energy
+      expect sitting.game.rival_energy()
+        == books.energy[max(round.yours.opener, round.yours.answerer)]
+      sitting.step(:go_on)
+    }
+
+    for hand in books.cards {
+      expect hand.map(card => (card + 1) / 2).sorted() == [1, 2, 3, 4, 5]
+    }
+
+    books.check_calves(herd, sitting.game.youngest())
+    herd = sitting.game.youngest()
+    sitting.step(:go_on)
+  }
+
+  expect sitting.game.phase == :finished
+}
+
+test "a reload at any point brings back the whole game" (seed: u32, length: u8) {
+  var sitting = Sitting(seed)
+  for _ in 0..length {
+    if sitting.game.phase != :finished { sitting.step_at_random() }
+  }
+
+  sitting.game.catch_up()
+  (played, loaded) = (sitting.game, json.decode<Journal>(json.encode(sitting.journal)).replay())
+  expect loaded.season == played.season and loaded.phase == played.phase
+  expect loaded.generations == played.generations and loaded.score() == played.score()
+}
