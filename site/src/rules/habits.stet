@@ -1,6 +1,6 @@
 // The habits that an animal is born with, and how they turn a card into a move.
 import random { Rng }
-import ./contest { Card, Contest, Move, Side, Standoff, mover_at, stage_at, top_card }
+import ./contest { Card, Contest, Move, Side, Stage, Standoff, mover_at, stage_at, top_card }
 
 pub type Bluff = Int where 0 <= it <= 6
 pub type Pride = Int where 5 <= it <= top_card
@@ -34,7 +34,19 @@ pub fn Habits.style(self) -> Style {
 
 // This is all that a rival decides by. It isn't given the other card, and it throws no dice.
 pub fn Habits.choose(self, card: Card, standoff: Standoff) -> Move {
+  spec can_threaten = any move: Move { move.threat is not none and standoff.allows(move) }
+  spec is_bold = card <= @bluff or card == top_card or card - Int(standoff.stage) >= @pride
+  spec is_steady = card == top_card or card - Int(standoff.stage) >= @caution
   claim standoff.allows(result)
+  claim if is_bold and can_threaten { result.threat is not none }
+  claim if is_bold and can_threaten and standoff.limit >= Stage.charge.price {
+    result.threat is some(stage) and Int(stage) == min(Int(standoff.stage) + @temper, 3)
+  }
+
+  claim if not (is_bold and can_threaten) and standoff.limit >= Stage.bellow.price {
+    ground: Move = if standoff.stage == :stare { :bellow } else { :lock_horns }
+    result == if is_steady { ground } else { :yield }
+  }
 
   pressure = Int(standoff.stage)
   if card <= @bluff or card >= min(@pride + pressure, top_card) {

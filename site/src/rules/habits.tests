@@ -43,6 +43,9 @@ test "calves mostly match their parent, and sometimes slip either way" {
   calves = List.filled_by(600, _ => parent.passed_on(edit rng))
   expect 360 <= calves.count(calf => calf == parent) <= 440
   expect calves.any(calf => calf.bluff == 3) and calves.any(calf => calf.bluff == 5)
+
+  // That's the parent's habits, and a slip up or down in each of the four.
+  expect Set.of(calves).size == 9
 }
 
 test "the player's style is read from their moves" {
@@ -66,4 +69,12 @@ test "each habit's notches count toward a distance" {
   one = Habits { bluff: 6, pride: 5, caution: 7, temper: 1 }
   other = Habits { bluff: 2, pride: 7, caution: 0, temper: 2 }
   expect one.distance(other) == 4 + 2 + 7 + 1 and other.distance(one) == 4 + 2 + 7 + 1
+}
+
+test "a style changes at just these notches" {
+  edge = Habits { bluff: 1, pride: 8, caution: 3, temper: 2 }
+  expect edge.style() == :stubborn
+  expect Habits { ..edge, pride: 7 }.style() == :proud
+  expect Habits { ..edge, pride: 7, caution: 4 }.style() == :coward
+  expect Habits { ..edge, pride: 7, caution: 4, bluff: 2 }.style() == :bully
 }
