@@ -31,3 +31,13 @@ test "the headline is about the style that gained the most" {
   expect trend(founders, later.youngest()).0 == "The stubborn rule the valley"
   expect trend(second, second).0 == "The herd holds steady"
 }
+
+test "a pedigree tells of kinship and of throwbacks" {
+  founding = Game(1).generations
+  parent = founding[0].animals[7].name
+  calf = Animal { name: "Tor", habits: Style.proud.founder, parent: 7 }
+  expect pedigree(founding, 1, calf) == "Calf of {parent}"
+  expect pedigree(founding, 1, Animal { ..calf, is_kin: true }) == "Your descendant, by {parent}"
+  expect pedigree(founding, 1, Animal { ..calf, is_throwback: true })
+    == "Calf of {parent}, and a throwback"
+}

@@ -6,7 +6,7 @@ import ./art/valley { light_at }
 import ./rules/game { Game }
 import ./rules/habits { Style }
 import ./rules/herd { Animal }
-import ./rules/players { play_until, true_rival, twin_seeds }
+import ./rules/players { find_game, true_rival, twin_seeds }
 import ./rules/season { Hour }
 import ./visits { looks_like, open_game, pixel }
 
@@ -53,8 +53,9 @@ test "a rival looks the same whether it holds a 1 or a 10, until horns meet" {
   expect weak.screen() != strong.screen() and rival_pixels(weak) != rival_pixels(strong)
 }
 
-fn open_still(seed: Int, is_ready: fn(Game) -> Bool, browser: Str = "tab") -> BrowserTab {
-  tab = open_game(seed, steps: play_until(seed, Style.proud.founder, is_ready).1, browser: browser)
+fn open_still(is_wanted: fn(Game) -> Bool, browser: Str = "tab") -> BrowserTab {
+  found = find_game(is_wanted)
+  tab = open_game(found.seed, steps: found.steps, browser: browser)
   tab.resize(1280, 1000)
   tab.set_reduced_motion(true)
   wait(500ms)
@@ -65,12 +66,7 @@ fn open_still(seed: Int, is_ready: fn(Game) -> Bool, browser: Str = "tab") -> Br
 fn is_third_night(game: Game) -> Bool { game.season.number == 3 and game.season.hour == :night }
 
 fn meet_at_night(browser: Str, is_wanted: fn(Animal) -> Bool) -> BrowserTab {
-  var seed = 0
-  while not is_wanted(true_rival(play_until(seed, Style.proud.founder, is_third_night).0)) {
-    seed += 1
-  }
-
-  open_still(seed, is_third_night, browser: browser)
+  open_still(game => is_third_night(game) and is_wanted(true_rival(game)), browser: browser)
 }
 
 test "at night a rival looks the same whatever its style, and whether or not it's kin" {
@@ -87,7 +83,7 @@ test "at night a rival looks the same whatever its style, and whether or not it'
 test "the distant pairs show their styles at dusk, and none at night" {
   set_time_limit(120s)
   hour = each(Hour.dusk, Hour.night)
-  tab = open_still(1, game => game.season.hour == hour)
+  tab = open_still(game => game.season.hour == hour)
   tint = light_at(hour).tint
 
   // These lines run through the frills of the three rows.
@@ -102,7 +98,7 @@ test "the distant pairs show their styles at dusk, and none at night" {
 }
 
 test "at night the standings name nobody but the player" {
-  tab = open_still(1, is_third_night)
+  tab = open_still(is_third_night)
   expect tab.count(css("#standings li[data-tip^='Someone: ']")) == 35
   expect tab.count(css("#standings li[data-tip^='You: ']")) == 1
 }

@@ -1,8 +1,9 @@
 // Stand-ins for the player, which other tests share.
 import ./contest { Card }
 import ./game { Game, Step }
-import ./habits { Habits }
+import ./habits { Habits, Style }
 import ./herd { Animal }
+import ./journal { Journal }
 
 // Who the rival is, even in the dark.
 pub fn true_rival(game: Game) -> Animal { game.season.herd.animals[game.season.round.rival_seat()] }
@@ -27,6 +28,17 @@ pub fn play_until(seed: Int, habits: Habits, is_done: fn(Game) -> Bool) -> (Game
 
 pub fn whole_game(seed: Int, habits: Habits) -> Game {
   play_until(seed, habits, played => played.phase == :finished).0
+}
+
+// The first game to reach such a point, so that a test needn't rely on what one seed deals.
+pub fn find_game(is_wanted: fn(Game) -> Bool) -> Journal {
+  for seed in 0..1000 {
+    (game, steps) =
+      play_until(seed, Style.proud.founder, it => is_wanted(it) or it.phase == :finished)
+    if is_wanted(game) { return Journal { seed, steps } }
+  }
+
+  panic("no game gets there")
 }
 
 // Two seeds whose first contests differ only in the rival's card, which is `weak` in the first and

@@ -1,6 +1,6 @@
 import test_tabs { BrowserTab, css, wait }
 import ../art/coat { style_color }
-import ../art/color { ink, ivory }
+import ../art/color { hex, ink, ivory }
 import ../rules/players { play_until }
 import ../visits { choose, looks_like, open_game, pixel }
 
@@ -44,4 +44,28 @@ test "pointing at a founder names it, and counts its generation" {
   tab.point_at(css("#chart"), position(tab, 9, 1).0, y)
   wait(250ms)
   expect tab.texts(css("#family .shown")) == ["3 autumn"]
+}
+
+test "pointing at a calf lights up its own ancestors, and nobody else" {
+  (game, steps) = play_until(5, Style.bully.founder, it => it.season.number == 4)
+  tab = open_game(5, steps: steps)
+  tab.resize(1280, 1000)
+  (x, y) = position(tab, 3, 20)
+  tab.point_at(css("#chart"), x, y)
+  wait(250ms)
+  layout = lay_out(game.generations)
+  var ancestor = some(layout[3][20].seat)
+  for column in reverse 0..=3 {
+    seat = ancestor else panic("only a founder has no parent")
+    middle = position(tab, column, 0).0
+    var lit = List<Int>()
+    for row, member in layout[column] {
+      if pixel(tab, "#chart", middle, 6.0 * F64(row) + 3.0) == hex(0x6df5b5) {
+        lit.push(member.seat)
+      }
+    }
+
+    expect lit == [seat]
+    ancestor = if seat == 0 { seat } else { game.generations[column].animals[seat].parent }
+  }
 }

@@ -1,5 +1,5 @@
 import test_tabs { css }
-import ../rules/players { play_until, true_rival }
+import ../rules/players { find_game, play_until, true_rival }
 import ../visits { choose, open_game }
 
 with test_tabs
@@ -20,4 +20,14 @@ test "at night nothing names the rival until the contest is over" {
   choose(tab, "Yield")
   expect tab.screen().contains(true_rival(game).name)
   expect tab.count(css("#standings .unseen")) == 0
+}
+
+test "the notes don't give away how a rival has drifted from its kind" {
+  found = find_game(game => {
+    habits = game.rival()?.habits else return false
+    habits.style() == :coward and habits.pride != 7 and game.contest().standoff().limit >= 12
+  })
+
+  tab = open_game(found.seed, steps: found.steps)
+  expect tab.texts(css(".playbook dd:first-of-type .paw")) == ["7", "8", "9", "10"]
 }
