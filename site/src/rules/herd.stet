@@ -161,13 +161,6 @@ pub proof fn doing_better_never_costs_calves(
 ) {
   require calves.is_bred_from(elders, energy, your_habits) and energy[better] > energy[worse]
   claim calves.litter_of(better) >= calves.litter_of(worse)
-
-  order = standings(energy)
-  prove order.has(better) and order.has(worse)
-  if order.find(better) is some(higher) and order.find(worse) is some(lower) {
-    prove higher < lower
-    prove litter_at(higher) >= litter_at(lower)
-  }
 }
 
 // For each calf in turn, the place that earned it.

@@ -54,11 +54,11 @@ pub spec fn Round.bouts(self) -> [Bout] { [@yours] + @others }
 
 // Whether each animal is holding the card that `cards` has for its seat.
 pub spec fn Round.is_dealt(self, cards: [Card]) -> Bool {
-  every bout in @bouts() {
-    every side: Side {
-      cards.get(bout.seat(side)) == bout.contest.fighter(side).card
-    }
-  }
+  every bout in @bouts() { bout.is_dealt(cards) }
+}
+
+spec fn Bout.is_dealt(self, cards: [Card]) -> Bool {
+  every side: Side { cards.get(@seat(side)) == @contest.fighter(side).card }
 }
 
 // Whether every animal but the player has made just the moves that its own habits choose.
@@ -95,6 +95,9 @@ pub fn Round.deal(
       bout.opener == line[2 * i + 2] and bout.answerer == line[2 * i + 3]
     }
 
+    // The proof can do without this, but takes much longer.
+    invariant every bout in others { bout.follows_habits(herd) and bout.is_dealt(cards) }
+
     var bout = pair_off(line[2 * pair], line[2 * pair + 1], energy, cards)
     while not bout.contest.is_over() { bout.move_by_habit(herd) }
     others.push(bout)
@@ -117,7 +120,6 @@ fn line_up(your_side: Side, edit rng: Rng) -> List<Seat> {
   claim result.all_distinct(seat => seat)
 
   var line = all_seats().filter(seat => seat != you)
-  prove every seat: Seat { seat == you or line.has(seat) }
   rng.shuffle(edit line)
   prove every seat: Seat { seat == you or line.has(seat) }
   line.insert(Int(your_side), you)
