@@ -16,3 +16,32 @@ test "the next round brings grazing, the next card and the other side" {
   expect spring.round.your_fighter().energy == 12 - 1 + 3
   expect spring.round.your_fighter().card == spring.hands[you][1]
 }
+
+// A claim can't say that something is random. These two deal often enough to pass with any seed.
+test "your card and the hour don't tell your rival's card" {
+  var rng = random.new(1), deals = Set<(Hour, Card, Card)>()
+  founders = Herd.founders(edit rng)
+  for _ in 0..500 {
+    hands = Season(1, founders, edit rng).hands
+    for hour in Hour.all {
+      for hand in hands[1..] { deals.add((hour, hands[you][Int(hour)], hand[Int(hour)])) }
+    }
+  }
+
+  expect deals.size == 5 * 10 * 10
+}
+
+test "any of the herd can be your rival, and it's seldom the same one twice running" {
+  var rng = random.new(1), rivals = Set<Int>(), rematches = 0
+  founders = Herd.founders(edit rng)
+  for _ in 0..700 {
+    var spring = Season(1, founders, edit rng)
+    first = spring.round.rival_seat()
+    expect spring.play(:yield)
+    spring.begin_next_round(edit rng)
+    rivals.add(first)
+    if spring.round.rival_seat() == first { rematches += 1 }
+  }
+
+  expect rivals.size == 35 and rematches < 60
+}
