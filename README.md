@@ -34,17 +34,37 @@ the markup, and play.stet paces and saves the game.
 
 | Rule | Proved | Only tested |
 |-|-|-|
-| No animal stakes more energy than it has | No stake is above the energy that either animal began the round with, and nobody leaves a contest in debt. | Carrying energy from one round to the next. |
-| Every stage costs more, until one yields or horns meet | A threat stakes more than either animal had staked. Whoever yields loses. When horns meet, the stakes are equal and the stronger card wins. | The exact prices and payouts. |
-| A rival acts from its own card, its habits and what it can see | Your rival's move is the one that its habits choose. That move is always allowed, and is the same whatever card you hold. | What each habit means, and that the other pairs play in the same way. |
-| The herd's size never changes | Every herd has exactly 36 animals. | That each has one contest in a round. |
-| Calves are allotted by results | The standings list every animal once, in order of energy. Each place gets its litter, and a better place never gets a smaller one. | Ties, and that the energy is that of the season's end. |
-| Habits are inherited | A calf is within one notch of its parent's habits, unless it's a throwback. | How rare throwbacks are, and working out your habits from your moves. |
+| No animal stakes more energy than it has | No stake is above the energy that either animal began the round with, and nobody leaves a contest in debt. | |
+| Every stage costs more, until one yields or horns meet | A threat stakes its price or the poorer animal's energy, whichever is less, and that's more than either had staked. Only yielding or locking horns ends a contest. Whoever yields loses. When horns meet, the stakes are equal and the stronger card wins. | The prices themselves, and just which threats are allowed. |
+| Energy comes from contests | All start a season level. The winner takes the loser's stake and the ferns, and a draw shares the ferns. Each animal takes all of its energy into the next round, with its grazing. | The figures for the start, the ferns and the grazing. |
+| The deal is fair | Each animal has exactly one contest in a round. In a season it plays each card of one hand, which has a 1 or 2, a 3 or 4, and so on. Within a season, you open every other contest. | That the hands and the pairs are shuffled. |
+| A rival acts from its own card, its habits and what it can see | Every move of every rival, in any pair, is the one that its habits choose from its own card, the last threat and the limit on stakes. That move is always allowed, and is the same whatever the other card is. Its habits set which cards it threatens, stands or yields with. | Which threat it makes when it can't pay for a charge, and which habits count as which style. |
+| The herd's size never changes | Every herd has exactly 36 animals. | |
+| Calves are allotted by results | The standings list every animal once, in order of energy, and a tie goes to the elder. Each animal has just its place's litter, so more energy never means fewer calves. | The sizes of the litters. |
+| Habits are inherited | A calf is within one notch of its parent's habits, unless it's a throwback, which has all the habits of a founder. A calf is your kin just when its parent is. | How notches are counted, and how often a calf slips or is a throwback. |
+| Your calves copy the way you played | Each of your moves in the season is recorded, with its card. No habits would have made more of those moves than the ones that you pass on, and none that make as many are nearer to last season's. | That keeping to a style gets you known by it. |
+| Whatever wins this season is what you face in the next | A season's herd doesn't change. The next season's is bred from it by the rules above, from the energy after the night's contests. The game keeps each of those herds, and your real litter in each, and ends only after the twelfth season. | That a game gets to its end, adding up the score, and laying out the family chart. |
+| The rival's card is secret | `Game.rival_card` gives nothing until the contest is over, and gives the right card once it's paid out. | That the page shows no other sign of it. |
+| At night the rival's style is hidden | During the night's contest, `Game.rival` and `Game.animal_in` name nobody, in any pair. At other times they name the right animal. | That the picture and the standings show no other sign of it. |
 
-Nothing about the page itself is proved. Its tests read back the words, the figures and pixels of both
-canvases, and try reloads, two tabs and damaged saves. Others play whole games, to check that every
-style has its waves, and that reading your rival earns more than keeping to a founder's style. No test
-listens to the sounds.
+The proofs are about calls that return, so they don't rule out a panic. Indexes, sums and each plain
+`require` are checked at run time.
+
+**The secrets.** Code outside rules/ doesn't compile if it reads a card or a contest's seats, so it has
+to ask the Game. package.stet also stops the views and the art from playing a copy of the game forward.
+A new public function in rules/ could still give a secret away. So secrets.tests compares the rival's
+pixels in games that differ in its card or its style, and the page's words in games that differ in its
+card. It also looks for colors among the distant pairs at night. It samples a grid, and could miss a
+tiny mark. A rival's energy isn't secret, so a player who remembers the standings at dusk may be able
+to work out who it is.
+
+**Other tests.** Nothing about the page itself is proved, and nor is saving. Its tests read back the
+words, the figures and pixels of both canvases, and try reloads, two tabs and damaged saves. Many of
+those pin one seed's game, so they need new figures when the rules change, and no rule in the table
+rests on them. rules/referee.tests follows whole games of random moves, on generated seeds, and keeps
+its own books by the figures in this file. Others play whole games, to check that every style has its
+waves, and that reading your rival earns more than keeping to a founder's style. No test listens to the
+sounds.
 
 ## Stet's parts
 
