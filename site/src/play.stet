@@ -25,17 +25,30 @@ pub fn can_play(move: Move) -> Bool {
 }
 
 pub fn take_step(step: Step) {
-  if @is_busy or not @current.step(step) { return }
-  @saved.change(journal => journal.steps.push(step))
+  var next = @current
+  if @is_busy or not next.step(step) { return }
+  if not save(Journal { ..@saved.value, steps: @saved.value.steps + [step] }) { return }
+  @current = next
   if @current.phase == :finished { @best.set(max(@best.value, @current.score())) }
   play_out()
 }
 
 pub fn start_over() {
   journal = new_journal()
-  @saved.set(journal)
+  if not save(journal) { return }
   @current = journal.replay()
   play_out()
+}
+
+// Returns false if another tab has saved since this one last heard, as it can while this one is
+// frozen. The player chose by an old screen, so nothing is changed, and `resume` shows the new one.
+fn save(journal: Journal) -> Bool {
+  shown = @saved.value
+  @saved.change(newest => {
+    if newest != shown { return false }
+    newest = journal
+    true
+  })
 }
 
 // Without this, a reload before the first move would deal a new card.

@@ -23,31 +23,37 @@ test "a charge in a tab that's behind isn't made with another game's card" {
   expect headline(tab) == "You go first."
 }
 
-// What was done in another tab.
-type Meanwhile = played_on(steps: u8) | started_over(steps: u8)
-
 fn first_steps(seed: Int, count: Int) -> Journal {
   steps = play_until(seed, Style.bully.founder, game => game.phase == :finished).1
   Journal { seed, steps: steps[..min(count, steps.size)] }
 }
 
-test "any button in a tab that's behind only brings it up to date" (
-  seed: u16,
-  phase: Phase,
-  meanwhile: Meanwhile,
-) {
+test "any button in a tab that's behind only brings it up to date" {
   set_time_limit(120s)
-  shown = play_until(seed, Style.bully.founder, game => game.phase == phase).1
-  newest = match meanwhile {
-    :played_on(count) if phase != :finished => first_steps(seed, shown.size + 1 + count)
-    :played_on(count) | :started_over(count) => first_steps(Int(seed) + 1, count)
-  }
+  phase = Phase.all[each(0..Phase.all.size)]
+  shown = play_until(5, Style.bully.founder, game => game.phase == phase).1
 
-  tab = open_game(seed, steps: shown)
+  // Another tab has taken one step or many, or has started over, and may have got just as far.
+  (seed, count) = each((5, shown.size + 1), (5, shown.size + 40), (6, 0), (6, shown.size))
+  if seed == 5 and phase == :finished { return }
+  newest = first_steps(seed, count)
+  tab = open_game(5, steps: shown)
   save_unheard(tab, newest)
   choose(tab, css(".buttons button:first-child"))
   expect tab.stored(:local, "game") == json.encode(newest)
   caught_up = tab.texts(css("header, .contest"))
   tab.reload()
   expect tab.texts(css("header, .contest")) == caught_up
+}
+
+test "a game that can't be saved goes on, and so does a new herd" {
+  tab = open_game(5)
+  tab.set_storage_full(true)
+  choose(tab, "Bellow")
+  choose(tab, "Lock horns")
+  expect headline(tab) == "Your 9 beats Yew's 3!"
+  tab.click("New herd")
+  choose(tab, "Start over")
+  choose(tab, "Yield")
+  expect tab.texts(css("#you .energy")) == ["11 energy"]
 }
