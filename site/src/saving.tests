@@ -57,3 +57,17 @@ test "a game that can't be saved goes on, and so does a new herd" {
   choose(tab, "Yield")
   expect tab.texts(css("#you .energy")) == ["11 energy"]
 }
+
+// This game earns 20 calves. Its last two steps are "Hatch the eggs" and "See your legacy".
+fn open_last_night() -> BrowserTab {
+  steps = play_until(5, Style.bully.founder, game => game.phase == :finished).1
+  open_game(5, steps: steps[..steps.size - 2])
+}
+
+test "twelve seasons count toward the best score, even if the legacy isn't looked at" {
+  tab = open_last_night()
+  choose(tab, "Hatch the eggs")
+  tab.click("New herd")
+  tab.click("Start over")
+  expect tab.texts(css("#score")) == ["0 (best 20)"]
+}
