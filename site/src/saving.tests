@@ -71,3 +71,26 @@ test "twelve seasons count toward the best score, even if the legacy isn't looke
   tab.click("Start over")
   expect tab.texts(css("#score")) == ["0 (best 20)"]
 }
+
+test "the best score is the greatest of any whole game, in any tab, once it can be saved" {
+  set_time_limit(120s)
+  (other_best, is_full) = each((10, false), (40, false), (10, true), (40, true))
+  sees_legacy = each(false, true)
+  tab = open_last_night()
+  tab.store(:local, "best", "{other_best}", is_heard: false)
+  tab.set_storage_full(is_full)
+  choose(tab, "Hatch the eggs")
+  if sees_legacy { tab.click("See your legacy") }
+  tab.set_storage_full(false)
+  tab.click("New herd")
+  tab.click("Start over")
+  tab.reload()
+  expect tab.texts(css("#score")) == ["0 (best {max(other_best, 20)})"]
+}
+
+test "a game that's given up before its last eggs hatch sets no best score" {
+  tab = open_last_night()
+  tab.click("New herd")
+  tab.click("Start over")
+  expect tab.texts(css("#score")) == ["0"]
+}
