@@ -29,13 +29,14 @@ pub fn take_step(step: Step) {
   if @is_busy or not next.step(step) { return }
   if not save(Journal { ..@saved.value, steps: @saved.value.steps + [step] }) { return }
   @current = next
-  if @current.phase == :finished { @best.set(max(@best.value, @current.score())) }
+  save_best()
   play_out()
 }
 
 pub fn start_over() {
   journal = new_journal()
   if not save(journal) { return }
+  save_best()
   @current = journal.replay()
   play_out()
 }
@@ -49,6 +50,12 @@ fn save(journal: Journal) -> Bool {
     newest = journal
     true
   })
+}
+
+// This goes with every save of the game, so that it's tried again if it fails.
+fn save_best() {
+  score = @current.final_score() else 0
+  @best.change(newest => newest = max(newest, score))
 }
 
 // Without this, a reload before the first move would deal a new card.

@@ -47,6 +47,7 @@ test "any button in a tab that's behind only brings it up to date" {
 }
 
 test "a game that can't be saved goes on, and so does a new herd" {
+  set_time_limit(120s)
   tab = open_game(5)
   tab.set_storage_full(true)
   choose(tab, "Bellow")

@@ -61,6 +61,13 @@ pub fn Game.youngest(self) -> Herd { @generations[@generations.size - 1] }
 pub fn Game.score(self) -> Int { @your_litters.sum() }
 pub fn Game.is_season_over(self) -> Bool { @phase is :hatching | :finished }
 
+// This is none until the last season's eggs have hatched.
+pub fn Game.final_score(self) -> Int? {
+  claim (result is not none) == (@season.number == season_count and @is_season_over())
+
+  if @your_litters.size == season_count { @score() } else { none }
+}
+
 pub fn Game.your_card(self) -> Card {
   claim any side: Side {
     @season.round.yours.seat(side) == you and result == @contest().fighter(side).card
