@@ -1,5 +1,8 @@
 // Whatever a pointer can find out, a keyboard can too.
-import test_tabs { BrowserTab, css }
+import test_tabs { BrowserTab, css, role, wait }
+import ./rules/habits { Style }
+import ./rules/players { play_until }
+import ./rules/season { Hour }
 import ./visits { open_game }
 
 with test_tabs
@@ -18,4 +21,51 @@ test "the standings and the family chart each take one press of Tab" {
   tab_into(tab, "#standings")
   tab.press("tab")
   expect tab.is_focused(css("#chart"))
+}
+
+test "the arrows read each bar of the standings as the pointer does, by day and by night" {
+  set_time_limit(120s)
+  hour = each(Hour.dusk, Hour.night)
+  tab = open_game(5, steps: play_until(5, Style.bully.founder, it => it.season.hour == hour).1)
+  tab.set_frame_rate(1)
+  var tips = List<List<Text>>()
+  for place in 1..=36 {
+    tab.hover(css("#standings li:nth-child({place})"))
+    wait(400ms)
+    tips.push(tab.texts(role(:tooltip)))
+  }
+
+  tab.hover(css("h1"))
+  tab_into(tab, "#standings")
+  for tip in tips {
+    wait(400ms)
+    expect tip.size == 1 and tab.texts(role(:tooltip)) == tip
+    tab.press("right")
+  }
+}
+
+fn chart_words(tab: BrowserTab) -> List<Text> { tab.texts(css("#family .top, #family .shown")) }
+
+test "the arrows read each animal in the family chart as the pointer does" {
+  set_time_limit(120s)
+  column = each(0..3)
+  tab = open_game(5, steps: play_until(5, Style.bully.founder, it => it.season.number == 3).1)
+  tab.resize(1280, 1000)
+  x = tab.bounding_box(css("#chart")).width * (F64(column) + 0.5) / 13.0
+  var captions = List<List<Text>>()
+  for row in 0..36 {
+    tab.point_at(css("#chart"), x, 6.0 * F64(row) + 3.0)
+    captions.push(chart_words(tab))
+  }
+
+  tab.hover(css("h1"))
+  tab_into(tab, "#family")
+
+  // The arrows stop at the youngest generation, and at the top and bottom rows.
+  for key in ["right", "right", "right", "right", "up"] { tab.press(key) }
+  for _ in column..2 { tab.press("left") }
+  for row in 0..=36 {
+    expect chart_words(tab) == captions[min(row, 35)]
+    tab.press("down")
+  }
 }
