@@ -23,7 +23,8 @@ It's written in Stet, whose pages are experimental. It has only been tried in Ch
   goes to the elder, and you're the eldest. The 35 calves replace everyone but you. A calf's habits may
   slip a notch from its parent's, and about one in ten is a throwback to a founder, so that a style can
   come back.
-- **The family chart** has every animal that has lived. Point at one to trace its line.
+- **The family chart** has every animal that has lived. Point at one to trace its line, or Tab to the
+  chart and use the arrow keys. The bars of the standings can be read in the same two ways.
 
 The game is saved in your browser after every step.
 

@@ -1,5 +1,6 @@
-// The family chart, with its key and a caption for the animal under the pointer.
+// The family chart, with its key and a caption for the animal that's pointed at.
 import browser
+import widgets/list_keys
 import ../art/chart { Grid, column_count }
 import ../art/pen { fit }
 import ../lore
@@ -7,6 +8,7 @@ import ../play
 import ../rules/family { Spot, lay_out }
 import ../rules/game { season_count }
 import ../rules/habits { Style }
+import ../rules/herd { herd_size }
 import ../rules/season { weather_of }
 import ./rival { StyleName }
 
@@ -40,6 +42,25 @@ fn point(event: PointerEvent) {
   @pointed = Grid { width: event.width, height: event.height }.spot_at(event.x, event.y)
 }
 
+// The keys start from the player's dot in the youngest generation.
+fn point_by_key(event: KeyEvent) {
+  if event.alt or event.meta { return }
+  var spot = @picked else Spot { column: @generations.size - 1, row: 0 }
+  if list_keys.move_for(event.key, :column) is some(move) {
+    spot.row = moved(move, spot.row, herd_size)
+  } else {
+    move = list_keys.move_for(event.key, :row) else return
+    spot.column = moved(move, spot.column, @generations.size)
+  }
+
+  event.prevent_default()
+  @pointed = spot
+}
+
+fn moved(move: list_keys.Move, from: Size, count: Size) -> Size {
+  list_keys.item_after(move, from, count, :stop, _ => true) else panic("the keys stop at the ends")
+}
+
 pub view FamilyChart() {
   live herd = @generations[@shown_column]
 
@@ -50,7 +71,7 @@ pub view FamilyChart() {
         if @picked is some(spot) {
           {lore.introduction(@generations, spot.column, @columns[spot.column][spot.row].seat)}
         } else {
-          "Each dot is an animal. Point at one to trace its line."
+          "Each dot is an animal. Point, or use the arrow keys."
         }
       </p>
       <ul>
@@ -62,6 +83,9 @@ pub view FamilyChart() {
       id="chart"
       role="img"
       aria-label={lore.chronicle(@generations)}
+      tabindex="0"
+      on.keydown={point_by_key(event)}
+      on.blur={@pointed = none}
       on.pointerdown={point(event)}
       on.pointermove={point(event)}
       on.pointerleave={if not event.touch { @pointed = none }}

@@ -1,9 +1,21 @@
 // The race for calves, as a bar for each animal's energy.
+import widgets/list_keys
 import ../lore
 import ../play
 import ../rules/herd { herd_size, litter_at, standings, you }
 
+// A bar shows its tooltip while it has the focus.
+fn focus_by_key(event: KeyEvent, from: Size) {
+  if event.alt or event.meta { return }
+  move = list_keys.move_for(event.key, :row) else return
+  event.prevent_default()
+  place = list_keys.item_after(move, from, herd_size, :stop, _ => true) else return
+  Window.focus("place-{place}")
+}
+
 pub view Standings() {
+  // Tab stops at just this bar.
+  var focused_place = 0
   live game = play.current
   live energy = @game.energy()
   live tallest = max(@energy.max() else 0, 30)
@@ -18,13 +30,21 @@ pub view Standings() {
         <p>"Ending the season there earns {lore.calves(litter_at(@game.your_place()))}."</p>
       }
     </hgroup>
-    <ol aria-hidden="true">
+    <ol>
       for place, seat in standings(@energy) key place {
         animal = @game.season.herd.animals[seat]
 
         // In the dark, a bar's color or name would give away the rival that has that much energy.
         is_known = seat == you or not @game.is_dark()
-        <li data-tip="{if is_known { animal.name[..] } else { "Someone" }}: {@energy[seat]} energy">
+        label = "{if is_known { animal.name[..] } else { "Someone" }}: {@energy[seat]} energy"
+        <li
+          id="place-{place}"
+          aria-label={label}
+          data-tip={label}
+          tabindex={if place == @focused_place { 0 } else { -1 }}
+          on.focus={@focused_place = place}
+          on.keydown={focus_by_key(event, place)}
+        >
           <i
             class={
               if seat == you {
