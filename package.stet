@@ -7,5 +7,11 @@ limits site
   only site/src/rules/ may use site/src/rules/contest.Contest.play
   only site/src/rules/, site/src/play may use site/src/rules/game.Game.step
   only site/src/rules/, site/src/play may use site/src/rules/game.Game.advance
+  only site/src/rules/ may use site/src/rules/game.Game.catch_up
+  only site/src/rules/, site/src/play may use site/src/rules/journal.Journal.replay
+  // So would dealing a known card, and comparing its holder with the rival.
+  only site/src/rules/ may use site/src/rules/contest.Contest.new
+  only site/src/rules/ may use site/src/rules/round.Round.deal
+  only site/src/rules/ may use site/src/rules/game.Game.new
 
 ui site/
