@@ -121,11 +121,12 @@ pub fn Game.step(edit self, step: Step) -> Bool {
   }
 
   claim if result and step is :play(move) { @contest().moves == old @contest().moves + [move] }
+  claim if result and step is :play(_) { @season.is_one_move_after(old @season) }
 
   // Going on leads to the next round, then the hatching, and then the next season or the end.
   claim if result and step == :go_on {
     if old @season.hour != :night {
-      @phase == :dueling and Int(@season.hour) == Int(old @season.hour) + 1
+      @phase == :dueling and @season.is_one_round_after(old @season)
     } else if old @phase == :settled {
       @phase == :hatching and @season == old @season
     } else if old @season.number < season_count {
@@ -166,6 +167,12 @@ fn Game.hatch(edit self) {
 pub fn Game.advance(edit self) -> Bool {
   claim result == (old @phase == :dueling and not old @season.round.is_your_turn())
   claim if not result { identical(self, old self) }
+
+  // It pays out a contest that's over, or else adds one move to it. Nothing is dealt again.
+  claim if result and old @contest().is_over() { @phase == :settled and @season == old @season }
+  claim if result and not old @contest().is_over() {
+    @phase == :dueling and @season.is_one_move_after(old @season)
+  }
 
   if @phase != :dueling or @season.round.is_your_turn() { return false }
   if @contest().is_over() { @phase = :settled } else { @season.move_rival() }

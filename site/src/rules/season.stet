@@ -138,6 +138,24 @@ internal fn Season.begin_next_round(edit self, edit rng: Rng) {
   @round = Round.deal(@herd, energy, cards, your_side(@number, @hour), edit rng)
 }
 
+// The Game's claims use these two to say that it never deals a season again.
+pub spec fn Season.is_one_move_after(self, before: Season) -> Bool {
+  (moves, earlier) = (@round.yours.contest.moves, before.round.yours.contest.moves)
+  @hands == before.hands
+    and @hour == before.hour
+    and @round.energy == before.round.energy
+    and @round.others == before.round.others
+    and earlier.is_prefix_of(moves)
+    and moves.size == earlier.size + 1
+}
+
+pub spec fn Season.is_one_round_after(self, before: Season) -> Bool {
+  @hands == before.hands
+    and Int(@hour) == Int(before.hour) + 1
+    and @your_choices == before.your_choices
+    and every seat, left in before.energy_after_round() { @round.energy[seat] == left + grazing }
+}
+
 pub spec fn Season.is_played_out(self) -> Bool {
   @hour == :night and @round.yours.contest.is_over()
 }
