@@ -10,6 +10,23 @@ played. Have as many calves as you can in twelve seasons.
 
 It's written in Stet, whose pages are experimental. It has only been tried in Chromium.
 
+## Open questions for the owner
+
+SPEC.md doesn't settle these. Please answer the first before a release.
+
+1. **Should the night hide the rival's energy?** The page says that your rival "could be any of the
+   herd", but shows its energy, and the standings at dusk gave everyone's. In 1,200 simulated nights,
+   that was enough to name the rival in 46%, and to be sure of its style in 59%. If the night showed
+   only the limit on stakes, its style would be sure in 7%, but you couldn't tell whether you were
+   fighting for a place with it.
+2. **Should you start out as proud?** Where your moves leave a habit open, you keep last season's, and
+   at first that's the proud founder's. In 100 games played just as the stubborn founder would, the
+   player was called stubborn in 15 after one season, 50 after three and 98 after twelve. Every other
+   style was known by the third. A tie could go to the nearest founder's habits instead.
+3. **Should a saved game outlast a change to the rules?** A save is a seed and your steps, and a step
+   that the rules refuse is passed over. So new rules would silently turn it into another game. It could
+   carry a version, and the page could say that it's starting over.
+
 ## How to play
 
 - **A contest.** You and a rival each get a secret strength from 1 to 10, and stake 1 energy. Take
@@ -26,7 +43,9 @@ It's written in Stet, whose pages are experimental. It has only been tried in Ch
 - **The family chart** has every animal that has lived. Point at one to trace its line, or Tab to the
   chart and use the arrow keys. The bars of the standings can be read in the same two ways.
 
-The game is saved in your browser after every step.
+The game is saved in your browser after every step, and all its tabs play the same one. In a tab that
+has fallen behind, a move only brings it up to date. A game counts toward your best score once its last
+eggs have hatched.
 
 ## The rules that it keeps
 
@@ -43,32 +62,33 @@ the markup, and play.stet paces and saves the game.
 | The herd's size never changes | Every herd has exactly 36 animals. | |
 | Calves are allotted by results | The standings list every animal once, in order of energy, and a tie goes to the elder. Each animal has just its place's litter, so more energy never means fewer calves. | The sizes of the litters. |
 | Habits are inherited | A calf is within one notch of its parent's habits, unless it's a throwback, which has all the habits of a founder. A calf is your kin just when its parent is. | How notches are counted, and how often a calf slips or is a throwback. |
-| Your calves copy the way you played | Each of your moves in the season is recorded, with its card. No habits would have made more of those moves than the ones that you pass on, and none that make as many are nearer to last season's. | That keeping to a style gets you known by it. |
+| Your calves copy the way you played | Each of your moves in the season is recorded, with its card. No habits would have made more of those moves than the ones that you pass on, and none that make as many are nearer to last season's. | That keeping to a style gets you known by it, in one seed's games (question 2). |
 | Whatever wins this season is what you face in the next | A season's herd doesn't change. The next season's is bred from it by the rules above, from the energy after the night's contests. The game keeps each of those herds, and your real litter in each, and ends only after the twelfth season. | That a game gets to its end, adding up the score, and laying out the family chart. |
 | The rival's card is secret | `Game.rival_card` gives nothing until the contest is over, and gives the right card once it's paid out. | That the page shows no other sign of it. |
-| At night the rival's style is hidden | During the night's contest, `Game.rival` and `Game.animal_in` name nobody, in any pair. At other times they name the right animal. | That the picture and the standings show no other sign of it. |
+| At night the rival's style is hidden | During the night's contest, `Game.rival` and `Game.animal_in` name nobody, in any pair. At other times they name the right animal. | That the picture and the standings show no name or color. Its energy often gives it away (question 1). |
 
 The proofs are about calls that return, so they don't rule out a panic. Indexes, sums and each plain
 `require` are checked at run time.
 
 **The secrets.** Code outside rules/ doesn't compile if it reads a card or a contest's seats, so it has
-to ask the Game. package.stet also stops the views and the art from playing a copy of the game forward.
-A new public function in rules/ could still give a secret away. So secrets.tests compares the rival's
-pixels in games that differ in its card or its style, and the page's words in games that differ in its
-card. It also looks for colors among the distant pairs at night. It samples a grid, and could miss a
-tiny mark. A rival's energy isn't secret, so a player who remembers the standings at dusk may be able
-to work out who it is.
+to ask the Game. package.stet also stops the views and the art from dealing cards or playing a copy of
+the game forward. A new public function in rules/ could still give a secret away, and so could `==` on
+two values that hold one. So secrets.tests compares the rival's pixels in games that differ in its card
+or its style, and the page's words in games that differ in its card. It also looks for colors among the
+distant pairs at night. It samples a grid about 20 pixels apart, and can miss a smaller mark. The saved
+seed tells every card to someone who reads the browser's storage.
 
 **Other tests.** Nothing about the page itself is proved, and nor is saving. Its tests read back the
-words, the figures and pixels of both canvases, and try reloads, two tabs and damaged saves. Many of
-those pin one seed's game, so they need new figures when the rules change, and no rule in the table
-rests on them. rules/referee.tests follows whole games of random moves, on generated seeds, and keeps
-its own books by the figures in this file. Others play whole games, to check that every style has its
-waves, and that reading your rival earns more than keeping to a founder's style. No test listens to the
-sounds.
+words, the figures and pixels of both canvases. They try reloads, two tabs, a tab that has fallen
+behind, a full disk and damaged saves, and compare what the keys read with what the pointer does. Many
+of those pin one seed's game, so they need new figures when the rules change. rules/referee.tests
+follows whole games of random moves, on generated seeds, and keeps its own books by the figures in this
+file. Others play whole games, to check that every style has its waves, and that reading your rival
+earns more than keeping to a founder's style. sound.tests checks which tones a contest asks for, but no
+test listens to them.
 
 ## Stet's parts
 
-The page uses the starter's look, icons, extra/data_table, and the dialog, tooltips and shortcuts
-widgets. A rival's grid of usual moves isn't a data_table, since it's a picture of forty colored cards,
-with no records to sort or filter.
+The page uses the starter's look, icons, extra/data_table, and the dialog, tooltips, shortcuts and
+list_keys widgets. A rival's grid of usual moves isn't a data_table, since it's a picture of forty
+colored cards, with no records to sort or filter.
