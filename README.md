@@ -10,23 +10,6 @@ played. Have as many calves as you can in twelve seasons.
 
 It's written in Stet, whose pages are experimental. It has only been tried in Chromium.
 
-## Open questions for the owner
-
-SPEC.md doesn't settle these. Please answer the first before a release.
-
-1. **Should the night hide the rival's energy?** The page says that your rival "could be any of the
-   herd", but shows its energy, and the standings at dusk gave everyone's. In 1,200 simulated nights,
-   that was enough to name the rival in 46%, and to be sure of its style in 59%. If the night showed
-   only the limit on stakes, its style would be sure in 7%, but you couldn't tell whether you were
-   fighting for a place with it.
-2. **Should you start out as proud?** Where your moves leave a habit open, you keep last season's, and
-   at first that's the proud founder's. In 100 games played just as the stubborn founder would, the
-   player was called stubborn in 15 after one season, 50 after three and 98 after twelve. Every other
-   style was known by the third. A tie could go to the nearest founder's habits instead.
-3. **Should a saved game outlast a change to the rules?** A save is a seed and your steps, and a step
-   that the rules refuse is passed over. So new rules would silently turn it into another game. It could
-   carry a version, and the page could say that it's starting over.
-
 ## How to play
 
 - **A contest.** You and a rival each get a secret strength from 1 to 10, and stake 1 energy. Take
@@ -35,17 +18,32 @@ SPEC.md doesn't settle these. Please answer the first before a release.
   the season's ferns, and equal cards share the ferns. Those letters are keys, and N goes on.
 - **A season** is five contests, for all 36 animals. Each starts with 12 energy, grazes for 3 between
   contests, and is dealt a 1 or 2, a 3 or 4, and so on, in any order. A rival's frill shows its style,
-  except in the last contest, which is fought in the dark.
+  except at night.
+- **The night's contest** is the last, and your rival's name, style and energy are hidden until it's
+  paid out. The one exception is energy that limits the stakes, being both below 12 and below yours.
+  That figure shows, and with the standings at dusk it may tell you who the rival is.
 - **Calves** go to the 15 with the most energy, from five for the first to one for the fifteenth. A tie
   goes to the elder, and you're the eldest. The 35 calves replace everyone but you. A calf's habits may
   slip a notch from its parent's, and about one in ten is a throwback to a founder, so that a style can
   come back.
+- **The habits that you pass on** are among those that would have made the most of your moves this
+  season. Of those, you keep last season's if they're there (the proud founder's, at first). If not, you
+  take the nearest founder's that's there, and a tie goes in the order bully, coward, proud, stubborn.
+  With no founder there, you take the nearest to last season's.
 - **The family chart** has every animal that has lived. Point at one to trace its line, or Tab to the
   chart and use the arrow keys. The bars of the standings can be read in the same two ways.
 
 The game is saved in your browser after every step, and all its tabs play the same one. In a tab that
 has fallen behind, a move only brings it up to date. A game counts toward your best score once its last
 eggs have hatched.
+
+A save records the edition of the rules that it was played under, and only that edition replays it.
+
+- **An earlier edition's save** gives way to a new herd, and the page says why until your first move.
+  The best score and the mute setting are kept.
+- **A later edition's save** is left alone. The page asks you to reload, takes no steps and starts no
+  new herd.
+- **A damaged save** gives way to a new game.
 
 ## The rules that it keeps
 
@@ -62,10 +60,10 @@ the markup, and play.stet paces and saves the game.
 | The herd's size never changes | Every herd has exactly 36 animals. | |
 | Calves are allotted by results | The standings list every animal once, in order of energy, and a tie goes to the elder. Each animal has just its place's litter, so more energy never means fewer calves. | The sizes of the litters. |
 | Habits are inherited | A calf is within one notch of its parent's habits, unless it's a throwback, which has all the habits of a founder. A calf is your kin just when its parent is. | How notches are counted, and how often a calf slips or is a throwback. |
-| Your calves copy the way you played | Each of your moves in the season is recorded, with its card. No habits would have made more of those moves than the ones that you pass on, and none that make as many are nearer to last season's. | That keeping to a style gets you known by it, in one seed's games (question 2). |
+| Your calves copy the way you played | Each of your moves in the season is recorded, with its card. No habits would have made more of those moves than the ones that you pass on, and none that make as many are nearer to last season's. | That keeping to a style gets you known by it, in one seed's games. |
 | Whatever wins this season is what you face in the next | A season's herd doesn't change. The next season's is bred from it by the rules above, from the energy after the night's contests. The game keeps each of those herds, and your real litter in each, and ends only after the twelfth season. | That a game gets to its end, adding up the score, and laying out the family chart. |
 | The rival's card is secret | `Game.rival_card` gives nothing until the contest is over, and gives the right card once it's paid out. | That the page shows no other sign of it. |
-| At night the rival's style is hidden | During the night's contest, `Game.rival` and `Game.animal_in` name nobody, in any pair. At other times they name the right animal. | That the picture and the standings show no name or color. Its energy often gives it away (question 1). |
+| At night the rival's style is hidden | During the night's contest, `Game.rival` and `Game.animal_in` name nobody, in any pair. At other times they name the right animal. | That the picture and the standings show no name or color. |
 
 The proofs are about calls that return, so they don't rule out a panic. Indexes, sums and each plain
 `require` are checked at run time.
