@@ -6,7 +6,7 @@ import ./art/valley { light_at }
 import ./rules/game { Game }
 import ./rules/habits { Style }
 import ./rules/herd { Animal }
-import ./rules/players { find_game, true_rival, twin_seeds }
+import ./rules/players { find_game, play_until, true_rival, twin_seeds }
 import ./rules/season { Hour }
 import ./visits { looks_like, open_game, pixel }
 
@@ -101,4 +101,30 @@ test "at night the standings name nobody but the player" {
   tab = open_still(is_third_night)
   expect tab.count(css("#standings li[data-tip^='Someone: ']")) == 35
   expect tab.count(css("#standings li[data-tip^='You: ']")) == 1
+}
+
+fn open_first_night(seed: Int) -> BrowserTab {
+  open_game(seed, steps: play_until(seed, Style.proud.founder, game => game.is_dark()).1)
+}
+
+test "the stranger's energy is hidden until the night's contest is paid out" {
+  tab = open_first_night(0)
+  expect tab.texts(css(".energy")) == ["28 energy", "Energy hidden"]
+  expect tab.texts(css("#rival .stake, #cost-charge")) == ["1 at stake", "stake 12"]
+  expect tab.has_text(css("#notes"), "could be any of the herd")
+  tab.click("Yield")
+  expect tab.texts(css("#rival .energy")) == ["Energy hidden"]
+  wait(2s)
+  expect tab.texts(css("#rival strong, #rival .energy")) == ["Burdock", "40 energy"]
+}
+
+test "the stranger's energy shows when it limits the stakes, and the notes allow for that" {
+  tab = open_first_night(6)
+  expect tab.texts(css(".energy, #cost-charge")) == ["26 energy", "10 energy", "stake 10"]
+  expect not tab.has_text(css("#notes"), "any of the herd")
+}
+
+test "the stranger's energy stays hidden when it's yours that limits the stakes" {
+  tab = open_first_night(9)
+  expect tab.texts(css(".energy, #cost-charge")) == ["7 energy", "Energy hidden", "stake 7"]
 }
