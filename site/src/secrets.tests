@@ -5,8 +5,8 @@ import ./art/color { Color }
 import ./art/valley { light_at }
 import ./rules/game { Game }
 import ./rules/habits { Style }
-import ./rules/herd { Animal }
-import ./rules/players { find_game, play_until, true_rival, twin_seeds }
+import ./rules/herd { Animal, you }
+import ./rules/players { find_game, play_until, true_rival, true_rival_energy, twin_seeds }
 import ./rules/season { Hour }
 import ./visits { looks_like, open_game, pixel }
 
@@ -103,8 +103,9 @@ test "at night the standings name nobody but the player" {
   expect tab.count(css("#standings li[data-tip^='You: ']")) == 1
 }
 
-fn open_first_night(seed: Int) -> BrowserTab {
-  open_game(seed, steps: play_until(seed, Style.proud.founder, game => game.is_dark()).1)
+fn open_first_night(seed: Int, style: Style = :proud) -> BrowserTab {
+  steps = play_until(seed, style.founder, game => game.is_dark()).1
+  open_game(seed, steps: steps, browser: "seed {seed}")
 }
 
 test "the stranger's energy is hidden until the night's contest is paid out" {
@@ -127,4 +128,35 @@ test "the stranger's energy shows when it limits the stakes, and the notes allow
 test "the stranger's energy stays hidden when it's yours that limits the stakes" {
   tab = open_first_night(9)
   expect tab.texts(css(".energy, #cost-charge")) == ["7 energy", "Energy hidden", "stake 7"]
+}
+
+test "the stranger's energy stays hidden when it's exactly 12, or the same as yours" {
+  (seed, yours, theirs) = each((2195, 20, 12), (4485, 7, 7))
+  expect true_rival_energy(play_until(seed, Style.bully.founder, it => it.is_dark()).0) == theirs
+  tab = open_first_night(seed, style: :bully)
+  expect tab.texts(css(".energy")) == ["{yours} energy", "Energy hidden"]
+}
+
+// What's heard includes the names of the controls and the pictures, as a screen reader gives them.
+test "nights that are alike for the player read the same, whatever the stranger's energy" {
+  set_time_limit(120s)
+  seed = each(0, 9)
+  first_night = play_until(seed, Style.proud.founder, it => it.is_dark()).0
+  (energy, card, place) =
+    (first_night.energy()[you], first_night.your_card(), first_night.your_place())
+  heard = open_first_night(seed).screen()
+
+  // The strangers that are compared have different energies, and none of them limits the stakes.
+  var compared = Set.of([true_rival_energy(first_night)])
+  for other in 0..5000 {
+    game = play_until(other, Style.proud.founder, it => it.is_dark()).0
+    theirs = true_rival_energy(game)
+    is_alike = (game.energy()[you], game.your_card(), game.your_place()) == (energy, card, place)
+    if not is_alike or theirs < min(energy, 12) or compared.has(theirs) { continue }
+    expect open_first_night(other).screen() == heard
+    compared.add(theirs)
+    if compared.size == 6 { break }
+  }
+
+  expect compared.size == 6
 }

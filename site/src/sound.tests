@@ -1,5 +1,5 @@
 import ./rules/habits { Habits }
-import ./rules/players { step_by }
+import ./rules/players { step_by, true_rival_energy }
 
 test "each move has a sound of its own" {
   for move in Move.all {
@@ -15,7 +15,8 @@ test "a contest sounds just its moves, whatever the cards, and a chime if you wi
   var game = Game(seed)
   while not game.is_season_over() {
     if game.phase == :settled {
-      has_rival_lost = game.rival_energy() < game.season.round.rival_fighter().energy
+      brought = true_rival_energy(game)
+      has_rival_lost = (game.rival_energy() else panic("it's paid out")) < brought
       expect tones(game).is_empty() != has_rival_lost
     } else {
       expect tones(game) == (game.contest().moves.last().map(move_tones) else [])

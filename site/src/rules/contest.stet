@@ -48,8 +48,8 @@ pub fn Standoff.allows(self, move: Move) -> Bool {
 pub fn Standoff.stake_at(self, stage: Stage) -> Int { min(stage.price, @limit) }
 
 // `energy` is all that the animal brought to the contest, including what it has since staked.
-// Only the rules can read its card, so the page can't give that away.
-pub type Fighter { internal card: Card, pub energy: Int, pub stake: Int = Stage.stare.price }
+// Only the rules can read that or its card, so the page can't give them away.
+pub type Fighter { internal card: Card, internal energy: Int, pub stake: Int = Stage.stare.price }
 
 // A clash of equal cards has no winner.
 pub type Ending = yielded(winner: Side) | clashed(winner: Side?)
@@ -97,6 +97,9 @@ pub fn Contest.fighter(self, side: Side) -> Fighter {
 }
 
 pub fn Contest.standoff(self) -> Standoff {
+  // The limit tells nothing of an animal that could pay for a charge.
+  claim result.limit <= Stage.charge.price
+
   Standoff { stage: @stage, limit: min(@opener.energy, @answerer.energy) }
 }
 

@@ -102,7 +102,16 @@ pub fn Game.rival(self) -> Animal? {
   @animal_in(@season.round.yours, @season.round.your_side().other())
 }
 
-pub fn Game.rival_energy(self) -> Size { @energy()[@season.round.rival_seat()] }
+// This is none while it's hidden. In the dark, the standings at dusk would put a name to the figure,
+// so it's given only when the limit on stakes tells it anyway.
+pub fn Game.rival_energy(self) -> Size? {
+  spec theirs = @season.round.rival_fighter().energy
+  spec limits_stakes = theirs < 12 and theirs < @season.round.your_fighter().energy
+  claim (result is none) == (@season.hour == :night and @phase == :dueling and not limits_stakes)
+  claim if result is some(energy) { energy == @energy()[@season.round.rival_seat()] }
+
+  @energy()[@season.round.rival_seat()]
+}
 
 pub fn Game.energy(self) -> List<Size> {
   if @phase == :dueling { @season.round.energy } else { @season.energy_after_round() }

@@ -8,6 +8,9 @@ import ./journal { Journal }
 // Who the rival is, even in the dark.
 pub fn true_rival(game: Game) -> Animal { game.season.herd.animals[game.season.round.rival_seat()] }
 
+// The energy that the rival brought to the contest, even if it's hidden.
+pub fn true_rival_energy(game: Game) -> Int { game.season.round.rival_fighter().energy }
+
 // The step that a player with these habits would take now.
 pub fn step_by(habits: Habits, game: Game) -> Step {
   if game.phase == :dueling { :play(habits.next_move(game.contest())) } else { :go_on }

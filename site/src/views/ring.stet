@@ -74,7 +74,7 @@ pub view Ring() {
 }
 
 // A card that's face down is none, so its strength is nowhere in the markup.
-view Plate(name: Str, card: Card?, energy: Int, stake: Int?, ...div) {
+view Plate(name: Str, card: Card?, energy: Int?, stake: Int?, ...div) {
   <div class="plate" ...>
     if card is some(strength) {
       <b class="strength" key={strength}><small>"Strength "</small>"{strength}"</b>
@@ -83,7 +83,9 @@ view Plate(name: Str, card: Card?, energy: Int, stake: Int?, ...div) {
     }
     <div>
       <strong>{name}</strong>
-      <span class="energy">"{energy} energy"</span>
+      <span class="energy">
+        if energy is some(figure) { "{figure} energy" } else { "Energy hidden" }
+      </span>
       if stake is some(amount) { <span class="stake">"{amount} at stake"</span> }
     </div>
   </div>
