@@ -140,7 +140,9 @@ test "the stranger's energy stays hidden when it's exactly 12, or the same as yo
 // What's heard includes the names of the controls and the pictures, as a screen reader gives them.
 test "nights that are alike for the player read the same, whatever the stranger's energy" {
   set_time_limit(120s)
-  seed = each(0, 9)
+
+  // The player has more than 12 energy on the first of these nights, and less on the second.
+  seed = each(0, 136)
   first_night = play_until(seed, Style.proud.founder, it => it.is_dark()).0
   (energy, card, place) =
     (first_night.energy()[you], first_night.your_card(), first_night.your_place())

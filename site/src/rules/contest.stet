@@ -32,7 +32,8 @@ pub fn Side.other(self) -> Side {
   if self == :opener { :answerer } else { :opener }
 }
 
-// What both animals can see. `limit` is the energy of the poorer one, and no stake goes above it.
+// What both animals can see. No stake goes above `limit`, which is the price of a charge, or the
+// energy of the poorer one if that's less.
 pub data Standoff { stage: Stage, limit: Int }
 
 pub fn Standoff.allows(self, move: Move) -> Bool {
@@ -100,7 +101,7 @@ pub fn Contest.standoff(self) -> Standoff {
   // The limit tells nothing of an animal that could pay for a charge.
   claim result.limit <= Stage.charge.price
 
-  Standoff { stage: @stage, limit: min(@opener.energy, @answerer.energy) }
+  Standoff { stage: @stage, limit: min(min(@opener.energy, @answerer.energy), Stage.charge.price) }
 }
 
 pub fn Contest.is_over(self) -> Bool { @ending is not none }

@@ -1,7 +1,7 @@
 // A whole game of twelve seasons. Its seed and the player's steps decide everything in it.
 import json { Json }
 import random { Rng }
-import ./contest { Card, Contest, Move, Side }
+import ./contest { Card, Contest, Move, Side, Stage }
 import ./herd { Animal, Herd, litter_at, standings, you }
 import ./round { Bout }
 import ./season { Season }
@@ -110,7 +110,9 @@ pub fn Game.rival_energy(self) -> Size? {
   claim (result is none) == (@season.hour == :night and @phase == :dueling and not limits_stakes)
   claim if result is some(energy) { energy == @energy()[@season.round.rival_seat()] }
 
-  @energy()[@season.round.rival_seat()]
+  standing = @energy()[@season.round.rival_seat()]
+  if @is_dark() and standing >= min(@energy()[you], Stage.charge.price) { return none }
+  standing
 }
 
 pub fn Game.energy(self) -> List<Size> {

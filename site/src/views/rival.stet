@@ -20,7 +20,14 @@ pub view RivalNotes() {
       <Playbook kind={rival.habits.style()} limit={play.current.contest().standoff().limit}/>
     } else {
       <h2>"Who's there?"</h2>
-      <p>"It's too dark to see frills. Your rival could be any of the herd, so play the odds."</p>
+      <p>
+        "It's too dark to see frills. "
+        if play.current.rival_energy() is none {
+          "Your rival could be any of the herd, so play the odds."
+        } else {
+          "But your rival is so tired that it limits the stakes, and that's a clue."
+        }
+      </p>
       <ul class="odds">
         for kind in Style.all {
           count = play.current.season.herd.count(kind)
