@@ -27,7 +27,7 @@ pub fn can_play(move: Move) -> Bool {
 pub fn take_step(step: Step) {
   var next = @current
   if @is_busy or not next.step(step) { return }
-  if not save(Journal { ..@saved.value, steps: @saved.value.steps + [step] }) { return }
+  if not save(@saved.value.with_step(step)) { return }
   @current = next
   save_best()
   play_out()
@@ -63,7 +63,7 @@ task save_first_deal {
   if @saved.found is none { @saved.set(@first_journal) }
 }
 
-fn new_journal() -> Journal { Journal { seed: Random.below(1_000_000_000) } }
+fn new_journal() -> Journal { Journal(Random.below(1_000_000_000)) }
 
 fn resume() {
   play_out.stop()

@@ -17,7 +17,7 @@ fn save_unheard(tab: BrowserTab, journal: Journal) {
 // The player holds a 9 with seed 5, and a 1 with seed 2.
 test "a charge in a tab that's behind isn't made with another game's card" {
   tab = open_game(5)
-  save_unheard(tab, Journal { seed: 2 })
+  save_unheard(tab, Journal(2))
   choose(tab, "Charge")
   tab.reload()
   expect headline(tab) == "You go first."
@@ -25,7 +25,7 @@ test "a charge in a tab that's behind isn't made with another game's card" {
 
 fn first_steps(seed: Int, count: Int) -> Journal {
   steps = play_until(seed, Style.bully.founder, game => game.phase == :finished).1
-  Journal { seed, steps: steps[..min(count, steps.size)] }
+  Journal(seed, steps: steps[..min(count, steps.size)])
 }
 
 test "any button in a tab that's behind only brings it up to date" {

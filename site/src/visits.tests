@@ -8,7 +8,7 @@ import ./rules/journal { Journal }
 pub fn open_game(seed: Int, steps: List<Step> = [], browser: Str = "tab") -> BrowserTab {
   tab = open_blank_tab(browser: browser)
   tab.set_frame_rate(4)
-  tab.store(:local, "game", json.encode(Journal { seed, steps }))
+  tab.store(:local, "game", json.encode(Journal(seed, steps: steps)))
   tab.visit("/")
   tab
 }

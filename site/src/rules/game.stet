@@ -102,8 +102,8 @@ pub fn Game.rival(self) -> Animal? {
   @animal_in(@season.round.yours, @season.round.your_side().other())
 }
 
-// This is none while it's hidden. In the dark, the standings at dusk would put a name to the figure,
-// so it's given only when the limit on stakes tells it anyway.
+// This is none while it's hidden. In the dark, the standings at dusk would put a name to the
+// figure, so it's given only when the limit on stakes tells it anyway.
 pub fn Game.rival_energy(self) -> Size? {
   spec theirs = @season.round.rival_fighter().energy
   spec limits_stakes = theirs < 12 and theirs < @season.round.your_fighter().energy

@@ -4,13 +4,19 @@ import ./players { play_until }
 test "a saved game comes back as it was" (seed: u16, habits: Habits) {
   (played, steps) =
     play_until(seed, habits, it => it.season.number == 2 and it.season.hour == :dusk)
-  loaded = json.decode<Journal>(json.encode(Journal { seed, steps })).replay()
+  loaded = json.decode<Journal>(json.encode(Journal(seed, steps: steps))).replay()
   expect loaded.youngest().animals == played.youngest().animals
   expect loaded.energy() == played.energy() and loaded.phase == played.phase
   expect loaded.season.round.rival_fighter() == played.season.round.rival_fighter()
 }
 
 test "steps that the rules refuse are passed over" {
-  loaded = Journal { seed: 1, steps: [:go_on, :play(:lock_horns), :play(:yield)] }.replay()
+  loaded = Journal(1, steps: [:go_on, :play(:lock_horns), :play(:yield)]).replay()
   expect loaded.contest().moves == [:yield] and loaded.phase == :settled
+}
+
+test "a save says which edition it's of, and one that doesn't say is of the first" {
+  expect json.encode(Journal(5, steps: [:play(:paw), :go_on]))
+    == `{"edition":` + "{current_edition}" + `,"seed":5,"steps":[{"play":"paw"},"go_on"]}`
+  expect json.decode<Journal>(`{"seed":5,"steps":[]}`).edition == 1
 }

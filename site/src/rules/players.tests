@@ -38,7 +38,7 @@ pub fn find_game(is_wanted: fn(Game) -> Bool) -> Journal {
   for seed in 0..1000 {
     (game, steps) =
       play_until(seed, Style.proud.founder, it => is_wanted(it) or it.phase == :finished)
-    if is_wanted(game) { return Journal { seed, steps } }
+    if is_wanted(game) { return Journal(seed, steps: steps) }
   }
 
   panic("no game gets there")

@@ -72,12 +72,12 @@ fn Books.check_calves(self, elders: Herd, calves: Herd) {
 data Sitting { game: Game, journal: Journal, whims: Rng }
 
 fn Sitting.new(seed: Int) -> Sitting {
-  Sitting { game: Game(seed), journal: Journal { seed }, whims: random.stream(seed, 1) }
+  Sitting { game: Game(seed), journal: Journal(seed), whims: random.stream(seed, 1) }
 }
 
 fn Sitting.step(edit self, step: Step) {
   expect @game.step(step)
-  @journal.steps.push(step)
+  @journal = @journal.with_step(step)
 }
 
 // Does the next thing, which is chosen at random if it's up to the player.

@@ -1,0 +1,82 @@
+// A save is only a seed and steps, so it's the same game only under the same rules.
+import codec
+import json
+import random
+import sha256 { Sha256 }
+import ./contest { Move, Stage, Standoff }
+import ./game { Game, Step }
+import ./habits { Habits }
+import ./herd { Herd }
+import ./journal { current_edition }
+
+// One for each edition, from the first. If the test below fails, the rules have changed. Add the
+// new fingerprint at the end and raise `current_edition`. Never edit one, since people have its
+// saves.
+const fingerprints = ["e3d9b5753493c2e2"]
+
+test "the same steps lead to the same games, until the edition changes" {
+  set_time_limit(120s)
+  var record = Sha256()
+  for seed in 0..150 { note_game(edit record, seed) }
+  note_every_habit(edit record)
+  expect codec.hex(record.digest()[..8]) == fingerprints[fingerprints.size - 1]
+  expect current_edition == fingerprints.size
+}
+
+// The steps are tried blindly, so that the rules have no say in which they are.
+fn note_game(edit record: Sha256, seed: Int) {
+  steps = Move.all.map(move => Step.play(move)) + [Step.go_on]
+  var game = Game(seed), whims = random.stream(seed, 1)
+  while game.phase != :finished {
+    step = steps[whims.below(steps.size)]
+    if not game.step(step) { continue }
+    game.catch_up()
+    record.add("{json.encode(step)} {game.season.number} {game.season.hour.name} {game.score()};")
+    if game.phase == :settled { note_round(edit record, game) }
+  }
+
+  for herd in game.generations { note_herd(edit record, herd) }
+}
+
+fn note_round(edit record: Sha256, game: Game) {
+  for bout in [game.season.round.yours] + game.season.round.others {
+    record.add("{bout.opener} {bout.answerer} {json.encode(bout.contest.moves)};")
+    for fighter in [bout.contest.opener, bout.contest.answerer] {
+      record.add("{fighter.card} {fighter.stake};")
+    }
+  }
+
+  for energy in game.energy() { record.add("{energy};") }
+}
+
+fn note_herd(edit record: Sha256, herd: Herd) {
+  for animal in herd.animals {
+    Habits { bluff, pride, caution, temper } = animal.habits
+    record.add("{animal.name} {bluff} {pride} {caution} {temper} {animal.parent else -1} ")
+    record.add("{animal.is_throwback} {animal.is_kin};")
+  }
+}
+
+// Some habits are too rare to turn up in those games, so this has the style and the moves of all.
+fn note_every_habit(edit record: Sha256) {
+  for bluff in 0..=6 {
+    for pride in 5..=10 {
+      for caution in 0..=7 {
+        for temper in 1..=3 {
+          note_habits(edit record, Habits { bluff, pride, caution, temper })
+        }
+      }
+    }
+  }
+}
+
+fn note_habits(edit record: Sha256, habits: Habits) {
+  record.add(habits.style().name)
+  for stage in Stage.all {
+    for limit in 3..=12 {
+      for card in 1..=10 {
+        record.add(habits.choose(card, Standoff { stage, limit }).name)
+      }
+    }
+  }
+}
