@@ -19,6 +19,7 @@ main {
   margin: auto;
   padding: 0.75rem 1rem 1.5rem;
 }
+main > .alert { grid-column: 1 / -1; margin: 0 }
 aside { display: grid; grid-template-rows: auto 1fr; gap: 0.75rem; min-width: 0 }
 
 .panel { min-width: 0; border-radius: 0.9rem; background: var(--panel); overflow: hidden }

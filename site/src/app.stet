@@ -1,4 +1,5 @@
 // Horns and Bluster: a betting duel against a herd whose bluffing habits are inherited.
+import browser
 import widgets/dialog
 import widgets/shortcuts
 import widgets/tooltips
@@ -17,19 +18,31 @@ view Page() {
 
   <main
     class="dark"
+    on.mount={document.on_click(_ => play.look_for_later_edition())}
     on.keydown={if @listener.press(event, keys.commands()) is some(step) { play.take_step(step) }}
   >
     <Masthead/>
-    <section class="panel contest" aria-label="The contest"><Ring/><Controls/></section>
-    <aside>
-      if play.current.is_season_over() {
-        <Results/>
-      } else {
-        <RivalNotes/>
-        <Standings/>
+    if play.must_reload {
+      <p class="alert warning" role="alert">
+        "This game was saved by a newer version. Reload to go on."
+      </p>
+    } else {
+      if play.have_rules_changed {
+        <p class="alert" role="alert">
+          "The rules have changed since your last game, so this is a new herd."
+        </p>
       }
-    </aside>
-    <FamilyChart/>
+      <section class="panel contest" aria-label="The contest"><Ring/><Controls/></section>
+      <aside>
+        if play.current.is_season_over() {
+          <Results/>
+        } else {
+          <RivalNotes/>
+          <Standings/>
+        }
+      </aside>
+      <FamilyChart/>
+    }
     <dialog.ConfirmDialog/>
     <tooltips.Tooltips/>
   </main>

@@ -1,19 +1,28 @@
 // The game in progress. This paces it for a person to watch, and saves it after every step.
 import storage
 import ./rules/contest { Move }
-import ./rules/game { Step }
-import ./rules/journal { Journal }
+import ./rules/game { Game, Step }
+import ./rules/journal { Journal, current_edition, seed_count }
 import ./sound
 
 // How long the page lingers on an entrance or a move before the next thing happens.
 const beat_length = 1s
 
 var first_journal = new_journal()
-live saved = storage.slot("game", @first_journal, on.outside_change: resume())
+
+live saved =
+  storage.slot("game", @first_journal, from_text: journal.read, on.outside_change: resume())
+
 live best = storage.slot("best", 0)
 
 pub live best_score = @best.value
-pub var current = @saved.value.replay()
+pub var current = saved_game()
+
+// Until the first move of the new herd, what's saved is still the earlier edition's game.
+pub live have_rules_changed = @saved.value.edition < current_edition
+
+var has_found_later_edition = false
+pub live must_reload = @has_found_later_edition or @saved.value.edition > current_edition
 
 // This counts entrances and moves, so that the picture can tell when to start acting one out.
 pub var beat = 0
@@ -27,29 +36,39 @@ pub fn can_play(move: Move) -> Bool {
 pub fn take_step(step: Step) {
   var next = @current
   if @is_busy or not next.step(step) { return }
-  if not save(@saved.value.with_step(step)) { return }
+  so_far = @saved.value.resumed() else return
+  if not save(so_far.with_step(step)) { return }
   @current = next
   save_best()
   play_out()
 }
 
 pub fn start_over() {
-  journal = new_journal()
-  if not save(journal) { return }
+  if not save(new_journal()) { return }
   save_best()
-  @current = journal.replay()
+  @current = saved_game()
   play_out()
 }
 
 // Returns false if another tab has saved since this one last heard, as it can while this one is
 // frozen. The player chose by an old screen, so nothing is changed, and `resume` shows the new one.
-fn save(journal: Journal) -> Bool {
+// It also returns false for a later edition's save, which is never written over.
+fn save(next: Journal) -> Bool {
+  look_for_later_edition()
+  if @must_reload { return false }
   shown = @saved.value
   @saved.change(newest => {
     if newest != shown { return false }
-    newest = journal
+    newest = next
     true
   })
+}
+
+// This tab may not have heard when a later edition saved. Nor would `change` notice, if this tab's
+// last save failed, since it then starts from what wasn't saved.
+pub fn look_for_later_edition() {
+  newest = journal.read(Storage.get(:local, "game") else return) else return
+  if newest.edition > current_edition { @has_found_later_edition = true }
 }
 
 // This goes with every save of the game, so that it's tried again if it fails.
@@ -63,11 +82,14 @@ task save_first_deal {
   if @saved.found is none { @saved.set(@first_journal) }
 }
 
-fn new_journal() -> Journal { Journal(Random.below(1_000_000_000)) }
+fn new_journal() -> Journal { Journal(Random.below(seed_count)) }
+
+// A later edition's save has no game to show, so the page draws nothing of this stand-in.
+fn saved_game() -> Game { (@saved.value.resumed() else Journal(0)).replay() }
 
 fn resume() {
   play_out.stop()
-  @current = @saved.value.replay()
+  @current = saved_game()
   @beat += 1
 }
 

@@ -6,9 +6,13 @@ import ./rules/game { Step }
 import ./rules/journal { Journal }
 
 pub fn open_game(seed: Int, steps: List<Step> = [], browser: Str = "tab") -> BrowserTab {
+  open_save(json.encode(Journal(seed, steps: steps)), browser: browser)
+}
+
+pub fn open_save(text: Str, browser: Str = "tab") -> BrowserTab {
   tab = open_blank_tab(browser: browser)
   tab.set_frame_rate(4)
-  tab.store(:local, "game", json.encode(Journal(seed, steps: steps)))
+  tab.store(:local, "game", text)
   tab.visit("/")
   tab
 }

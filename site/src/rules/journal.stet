@@ -1,11 +1,14 @@
 // A game is saved as its seed and the player's steps. So a reload can't deal new cards, and saved
 // text can't describe a game that the rules wouldn't reach.
 import json { Json }
+import random
 import ./game { Game, Step }
 
 // This goes up whenever the rules change so that saved steps lead to a different game, and
 // editions.tests fails until it does.
 pub const current_edition = 1
+
+pub const seed_count = 1_000_000_000
 
 pub type Journal {
   // The rules that the steps were taken under. The first edition's saves didn't say.
@@ -24,8 +27,38 @@ pub fn Journal.new(seed: Int, steps: List<Step> = []) -> Journal {
 
 pub fn Journal.with_step(self, step: Step) -> Journal { Journal { ..self, steps: @steps + [step] } }
 
+// All that any two editions' saves have to have in common.
+data Heading is Json { edition: Int }
+
+// This is none if the text is damaged. A later edition may have steps that this one has never heard
+// of, and that isn't damage, so only its number is read.
+pub fn read(text: Str) -> Journal? {
+  if json.try_decode<Heading>(text) is some(heading) and heading.edition > current_edition {
+    return Journal { edition: heading.edition, seed: 0 }
+  }
+
+  json.try_decode<Journal>(text)
+}
+
+// The game to go on with, or none if it's a later edition's. An earlier edition's gives way to a
+// new herd, whose seed follows from the old one, so that neither a reload nor another tab deals it
+// again.
+pub fn Journal.resumed(self) -> Journal? {
+  claim (result is none) == (@edition > current_edition)
+  claim if @edition == current_edition { result == self }
+  claim if result is some(next) { next.edition == current_edition }
+  claim if result is some(next) and @edition != current_edition { next.steps.is_empty() }
+
+  if @edition > current_edition { return none }
+  if @edition == current_edition { return self }
+  var rng = random.stream(@seed, current_edition)
+  Journal(rng.below(seed_count))
+}
+
 // A step that can't be taken is passed over.
 pub fn Journal.replay(self) -> Game {
+  proved require @edition == current_edition
+
   var replayed = Game(@seed)
   for step in @steps {
     _ = replayed.step(step)

@@ -20,3 +20,8 @@ test "a save says which edition it's of, and one that doesn't say is of the firs
     == `{"edition":` + "{current_edition}" + `,"seed":5,"steps":[{"play":"paw"},"go_on"]}`
   expect json.decode<Journal>(`{"seed":5,"steps":[]}`).edition == 1
 }
+
+test "an earlier edition's save gives way to another seed, and none of its steps" (seed: u32) {
+  next = Journal { edition: current_edition - 1, seed, steps: [:play(:yield)] }.resumed()
+  expect next is some(fresh) and fresh == Journal(fresh.seed) and fresh.seed != seed
+}

@@ -25,19 +25,6 @@ live picked: Spot? = if @pointed is some(spot) and spot.column < @generations.si
 
 live shown_column = @picked?.column else (@generations.size - 1)
 
-task paint {
-  restart on play.beat, @picked
-
-  await next_draw()
-  canvas = document.element("canvas#chart")
-  context = canvas.get_context("2d") else return
-  loop {
-    (width, height) = fit(canvas, context)
-    chart.draw(context, Grid { width, height }, @generations, @columns, @picked)
-    await Window.wait_for(["resize"])
-  }
-}
-
 fn point(event: PointerEvent) {
   @pointed = Grid { width: event.width, height: event.height }.spot_at(event.x, event.y)
 }
@@ -63,6 +50,19 @@ fn moved(move: list_keys.Move, from: Size, count: Size) -> Size {
 
 pub view FamilyChart() {
   live herd = @generations[@shown_column]
+
+  task paint {
+    restart on play.beat, @picked
+
+    await next_draw()
+    canvas = document.element("canvas#chart")
+    context = canvas.get_context("2d") else return
+    loop {
+      (width, height) = fit(canvas, context)
+      chart.draw(context, Grid { width, height }, @generations, @columns, @picked)
+      await Window.wait_for(["resize"])
+    }
+  }
 
   <section class="panel padded" id="family" aria-label="Family chart">
     <div class="top">

@@ -26,25 +26,28 @@ pub view Masthead() {
 
   <header>
     <h1>"Horns " <em>"and"</em> " Bluster"</h1>
-    <dl>
-      <div>
-        <dt>"Season {@now.number} of {season_count}"</dt><dd>{capitalized(@now.weather().name)}</dd>
-      </div>
-      <div>
-        <dt>"Contest {Int(@now.hour) + 1} of {Hour.all.size}"</dt>
-        <dd>
-          if play.current.is_season_over() { "Hatching" } else { {capitalized(@now.hour.name)} }
-        </dd>
-      </div>
-      <div><dt>"Ferns to win"</dt><dd>"{@now.weather().ferns} energy"</dd></div>
-      <div>
-        <dt>"Your calves"</dt>
-        <dd id="score">
-          "{play.current.score()}"
-          if play.best_score > 0 { <small>" (best {play.best_score})"</small> }
-        </dd>
-      </div>
-    </dl>
+    if not play.must_reload {
+      <dl>
+        <div>
+          <dt>"Season {@now.number} of {season_count}"</dt>
+          <dd>{capitalized(@now.weather().name)}</dd>
+        </div>
+        <div>
+          <dt>"Contest {Int(@now.hour) + 1} of {Hour.all.size}"</dt>
+          <dd>
+            if play.current.is_season_over() { "Hatching" } else { {capitalized(@now.hour.name)} }
+          </dd>
+        </div>
+        <div><dt>"Ferns to win"</dt><dd>"{@now.weather().ferns} energy"</dd></div>
+        <div>
+          <dt>"Your calves"</dt>
+          <dd id="score">
+            "{play.current.score()}"
+            if play.best_score > 0 { <small>" (best {play.best_score})"</small> }
+          </dd>
+        </div>
+      </dl>
+    }
     <div class="tools">
       <button on.click={@shows_help = true}>"How to play"</button>
       <button

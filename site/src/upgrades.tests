@@ -1,0 +1,146 @@
+// What the page does with a save from another edition of the rules.
+import json
+import test_tabs { BrowserTab, css, open_tab, role, wait }
+import ./rules/game { Phase }
+import ./rules/habits { Style }
+import ./rules/journal { current_edition }
+import ./rules/players { play_until }
+import ./visits { choose, headline, open_game, open_save }
+
+with test_tabs
+
+const new_rules = "The rules have changed since your last game, so this is a new herd."
+const newer_version = "This game was saved by a newer version. Reload to go on."
+
+fn notices(tab: BrowserTab) -> List<Text> { tab.texts(css("main > .alert")) }
+
+fn save_of(edition: Int) -> Text {
+  steps = play_until(5, Style.bully.founder, game => game.season.number == 4).1
+  `{"edition":` + "{edition}" + `,"seed":5,"steps":` + json.encode(steps) + "}"
+}
+
+// The second has a seed and a step that this edition can't read, and a field that it doesn't know.
+fn later_saves() -> List<Text> {
+  [
+    save_of(current_edition + 1),
+    `{"seed": "fern", "steps": [{"play": "stomp"}], "valley": 3, "edition": 1000}`,
+  ]
+}
+
+test "an earlier edition's save gives way to a new herd, with a notice until the first move" {
+  set_time_limit(120s)
+  tab = open_save(save_of(current_edition - 1))
+  tab.store(:local, "best", "20")
+  tab.store(:local, "muted", "true")
+  dealt = tab.texts(css(".plate"))
+
+  // A reload neither loses the notice nor deals again.
+  tab.reload()
+  expect notices(tab) == [new_rules] and tab.texts(css(".plate")) == dealt
+  expect tab.is_visible("Season 1 of 12") and headline(tab) == "You go first."
+  expect tab.texts(css("header dd")) == ["Spring", "Dawn", "2 energy", "0 (best 20)"]
+  expect tab.attribute("Mute", "aria-pressed") == "true"
+  choose(tab, "Yield")
+  expect notices(tab) == [] and tab.texts(css("#you .energy")) == ["11 energy"]
+  played = tab.texts(css("header, .contest"))
+  tab.reload()
+  expect notices(tab) == [] and tab.texts(css("header, .contest")) == played
+}
+
+test "two tabs that meet an earlier edition's save start the same new herd" {
+  first = open_game(5)
+  first.store(:local, "game", save_of(current_edition - 1))
+  second = open_tab("/")
+  second.set_frame_rate(4)
+  expect notices(first) == [new_rules] and notices(second) == [new_rules]
+  expect first.texts(css(".plate")) == second.texts(css(".plate"))
+  choose(second, "Yield")
+  expect notices(first) == [] and first.texts(css(".plate")) == second.texts(css(".plate"))
+}
+
+fn start_over(tab: BrowserTab) {
+  tab.click("New herd")
+  choose(tab, "Start over")
+}
+
+test "a later edition's save is neither shown nor changed, by any key or by starting over" {
+  set_time_limit(120s)
+  later = later_saves()[each(0..2)]
+  is_already_there = each(true, false)
+  tab = if is_already_there { open_save(later) } else { open_game(5) }
+  if not is_already_there { tab.store(:local, "game", later) }
+  expect notices(tab) == [newer_version] and tab.count(css("header dl, .panel")) == 0
+  for key in ["y", "l", "b", "p", "c", "n"] { tab.press(key) }
+  start_over(tab)
+  expect notices(tab) == [newer_version]
+  tab.close()
+  expect open_tab("/").stored(:local, "game") == later
+}
+
+type Try = first_button | key | new_herd | mute | picture
+
+test "a tab that didn't hear of a later edition's save finds out at the next click or move" {
+  set_time_limit(120s)
+  (phase, attempt) = each(
+    (Phase.dueling, Try.first_button),
+    (Phase.dueling, Try.key),
+    (Phase.dueling, Try.new_herd),
+    (Phase.dueling, Try.mute),
+    (Phase.dueling, Try.picture),
+    (Phase.settled, Try.first_button),
+    (Phase.hatching, Try.key),
+    (Phase.finished, Try.first_button),
+  )
+  tab = open_game(5, steps: play_until(5, Style.bully.founder, game => game.phase == phase).1)
+  later = later_saves()[Int(attempt) % 2]
+  tab.store(:local, "game", later, is_heard: false)
+  expect notices(tab) == []
+  match attempt {
+    :first_button => tab.click(css(".buttons button:first-child"))
+    :key => tab.press(if phase == :dueling { "c" } else { "n" })
+    :new_herd => tab.click("New herd")
+    :mute => tab.click("Mute")
+    :picture => tab.click(css("#arena"))
+  }
+
+  expect notices(tab) == [newer_version]
+  if attempt == :new_herd { tab.click("Start over") }
+  wait(3s)
+  expect tab.stored(:local, "game") == later
+}
+
+test "a later edition's save outlasts a question that was already open, and steps that weren't saved" {
+  set_time_limit(120s)
+  (was_full, is_heard) = (each(false, true), each(false, true))
+  later = later_saves()[1]
+  tab = open_game(5)
+  tab.set_storage_full(was_full)
+  choose(tab, "Bellow")
+  tab.set_storage_full(false)
+  tab.click("New herd")
+  tab.store(:local, "game", later, is_heard: is_heard)
+  choose(tab, "Start over")
+  expect notices(tab) == [newer_version]
+  tab.reload()
+  expect tab.stored(:local, "game") == later
+}
+
+test "a step that wasn't saved isn't tried again over a later edition's save" {
+  tab = open_game(5)
+  tab.set_frame_rate(1)
+  tab.set_storage_full(true)
+  choose(tab, "Bellow")
+  tab.set_storage_full(false)
+  tab.store(:local, "game", later_saves()[0], is_heard: false)
+  tab.hide()
+  wait(10m)
+  tab.show()
+  tab.reload()
+  expect tab.stored(:local, "game") == later_saves()[0]
+}
+
+test "a damaged save gives way to a new game, with no notice" {
+  damaged = each(`{}`, `{"edition":"two"}`, `{"seed":5,"steps":[{"play":"stomp"}]}`)
+  tab = open_save(damaged)
+  expect notices(tab) == [] and headline(tab) == "You go first."
+}
