@@ -78,3 +78,27 @@ test "a style changes at just these notches" {
   expect Habits { ..edge, pride: 7, caution: 4 }.style() == :coward
   expect Habits { ..edge, pride: 7, caution: 4, bluff: 2 }.style() == :bully
 }
+
+fn habits_of(bluff: Bluff, pride: Pride, caution: Caution, temper: Temper) -> Habits {
+  Habits { bluff, pride, caution, temper }
+}
+
+fn openings(cards: [Card], move: Move) -> List<Choice> {
+  cards.map(card => Choice { card, standoff: Standoff { stage: :stare, limit: 12 }, move })
+}
+
+test "last season's habits are kept if they fit, and then a founder's, and then the nearest" {
+  before = habits_of(0, 5, 2, 3)
+  expect shown_by(openings([2, 6, 9], :bellow), before) == habits_of(0, 9, 1, 1)
+  expect shown_by(openings([2, 6, 9], :bellow), habits_of(0, 8, 2, 1)) == habits_of(0, 8, 2, 1)
+  expect shown_by(openings([7, 9], :paw), before) == habits_of(0, 7, 5, 2)
+  expect shown_by(openings([3, 6], :bellow) + openings([9], :charge), before)
+    == habits_of(0, 7, 2, 3)
+}
+
+// The bully and the coward both paw with these cards, and are each four notches away.
+test "a tie between founders goes to the first of the styles" {
+  before = habits_of(2, 6, 5, 3)
+  expect before.distance(Style.bully.founder) == before.distance(Style.coward.founder)
+  expect shown_by(openings([7, 9], :paw), before) == Style.bully.founder
+}

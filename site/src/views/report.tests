@@ -45,3 +45,11 @@ test "a worse game doesn't replace the best score" {
   choose(tab, "See your legacy")
   expect tab.has_text(css("#score"), "(best 40)")
 }
+
+test "a season played as the stubborn founder marks the player as stubborn" {
+  (game, steps) = play_until(3, Style.stubborn.founder, it => it.phase == :hatching)
+  tab = open_game(3, steps: steps)
+  expect headline(tab) == "You came 9th, and have 2 calves."
+  expect tab.has_text(css(".controls"), "Your moves mark you as one of the stubborn")
+  expect game.youngest().animals[you].habits == Style.stubborn.founder
+}
