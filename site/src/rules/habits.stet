@@ -116,6 +116,13 @@ pub data Choice { card: Card, standoff: Standoff, move: Move }
 pub fn shown_by(choices: [Choice], before: Habits) -> Habits {
   claim result.fits_best(choices, before)
 
+  // Whoever plays just as one founder would, and as no other would, is known by its style, unless
+  // they have also played just as they did before.
+  claim every style: Style {
+    is_like_no_other = every other: Style { other.founder.would_make(choices) == (other == style) }
+    if is_like_no_other and not before.would_make(choices) { result.style() == style }
+  }
+
   best = every_habit().min_by(habits => (habits.misses(choices), habits.distance(before)))
   best else before
 }
@@ -123,10 +130,30 @@ pub fn shown_by(choices: [Choice], before: Habits) -> Habits {
 pub spec fn Habits.fits_best(self, choices: [Choice], before: Habits) -> Bool {
   every other: Habits {
     @agreement(choices) > other.agreement(choices)
-      or (@agreement(choices) == other.agreement(choices)
-        and @distance(before) <= other.distance(before))
+      or (@agreement(choices) == other.agreement(choices) and not other.comes_ahead(self, before))
   }
 }
+
+// Which of two sets of habits is taken, if they fit equally well.
+spec fn Habits.comes_ahead(self, other: Habits, before: Habits) -> Bool {
+  if self == before or other == before { return other != before }
+  if @is_founders() != other.is_founders() { return @is_founders() }
+  if @distance(before) != other.distance(before) {
+    return @distance(before) < other.distance(before)
+  }
+
+  any first: Style {
+    any second: Style {
+      self == first.founder and other == second.founder and Int(first) < Int(second)
+    }
+  }
+}
+
+spec fn Habits.is_founders(self) -> Bool {
+  any style: Style { self == style.founder }
+}
+
+spec fn Habits.would_make(self, choices: [Choice]) -> Bool { @agreement(choices) == choices.size }
 
 // How many of these choices an animal with these habits would have made too.
 pub spec fn Habits.agreement(self, choices: [Choice]) -> Int {
