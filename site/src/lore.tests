@@ -1,4 +1,4 @@
-import ./rules/players { play_until, true_rival }
+import ./rules/players { find_game, play_until, true_rival }
 
 test "places have their English names" {
   expect [0, 1, 2, 3, 10, 11, 12, 20, 31].map(place_name).join(" ")
@@ -20,14 +20,15 @@ expect chronicle(Game(1).generations) == "Generation 1: 9 bully, 9 coward, 8 pro
 
 test "the headline is about the style that gained the most" {
   (game, _) = play_until(5, Style.bully.founder, it => it.season.number == 4)
-  [founders, second, _, fourth] = game.generations else panic("there are four")
-  expect Style.all.map(style => second.count(style)) == [6, 8, 6, 15]
+  [founders, second, third, _] = game.generations else panic("there are four")
+  expect Style.all.map(style => second.count(style)) == [7, 8, 5, 15]
   expect trend(founders, second)
     == ("The stubborn are on the rise", "They go from 9 to 15 of your 35 rivals.")
 
   // It takes 18 of the 35 to rule.
-  expect fourth.count(:bully) == 17 and trend(second, fourth).0 == "The bullies are on the rise"
-  (later, _) = play_until(5, Style.bully.founder, it => it.youngest().count(:stubborn) == 18)
+  expect third.count(:stubborn) == 17 and trend(founders, third).0 == "The stubborn are on the rise"
+  expect trend(second, third).0 == "The bullies are on the rise"
+  later = find_game(it => it.youngest().count(:stubborn) == 18).replay()
   expect trend(founders, later.youngest()).0 == "The stubborn rule the valley"
   expect trend(second, second).0 == "The herd holds steady"
 }

@@ -59,7 +59,7 @@ test "a game that can't be saved goes on, and so does a new herd" {
   expect tab.texts(css("#you .energy")) == ["11 energy"]
 }
 
-// This game earns 20 calves. Its last two steps are "Hatch the eggs" and "See your legacy".
+// This game earns 22 calves. Its last two steps are "Hatch the eggs" and "See your legacy".
 fn open_last_night() -> BrowserTab {
   steps = play_until(5, Style.bully.founder, game => game.phase == :finished).1
   open_game(5, steps: steps[..steps.size - 2])
@@ -70,7 +70,7 @@ test "twelve seasons count toward the best score, even if the legacy isn't looke
   choose(tab, "Hatch the eggs")
   tab.click("New herd")
   tab.click("Start over")
-  expect tab.texts(css("#score")) == ["0 (best 20)"]
+  expect tab.texts(css("#score")) == ["0 (best 22)"]
 }
 
 test "the best score is the greatest of any whole game, in any tab, once it can be saved" {
@@ -86,7 +86,7 @@ test "the best score is the greatest of any whole game, in any tab, once it can 
   tab.click("New herd")
   tab.click("Start over")
   tab.reload()
-  expect tab.texts(css("#score")) == ["0 (best {max(other_best, 20)})"]
+  expect tab.texts(css("#score")) == ["0 (best {max(other_best, 22)})"]
 }
 
 test "a game that's given up before its last eggs hatch sets no best score" {

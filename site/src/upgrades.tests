@@ -14,10 +14,13 @@ const newer_version = "This game was saved by a newer version. Reload to go on."
 
 fn notices(tab: BrowserTab) -> List<Text> { tab.texts(css("main > .alert")) }
 
-fn save_of(edition: Int) -> Text {
+// A game in its fourth season, as it was saved before saves had editions.
+fn unmarked_save() -> Text {
   steps = play_until(5, Style.bully.founder, game => game.season.number == 4).1
-  `{"edition":` + "{edition}" + `,"seed":5,"steps":` + json.encode(steps) + "}"
+  `{"seed":5,"steps":` + json.encode(steps) + "}"
 }
+
+fn save_of(edition: Int) -> Text { `{"edition":` + "{edition}," + unmarked_save()[1..] }
 
 // The second has a seed and a step that this edition can't read, and a field that it doesn't know.
 fn later_saves() -> List<Text> {
@@ -29,7 +32,7 @@ fn later_saves() -> List<Text> {
 
 test "an earlier edition's save gives way to a new herd, with a notice until the first move" {
   set_time_limit(120s)
-  tab = open_save(save_of(current_edition - 1))
+  tab = open_save(each(unmarked_save(), save_of(current_edition - 1)))
   tab.store(:local, "best", "20")
   tab.store(:local, "muted", "true")
   dealt = tab.texts(css(".plate"))

@@ -12,7 +12,7 @@ import ./journal { current_edition }
 // One for each edition, from the first. If the test below fails, the rules have changed. Add the
 // new fingerprint at the end and raise `current_edition`. Never edit one, since people have its
 // saves.
-const fingerprints = ["e3d9b5753493c2e2"]
+const fingerprints = ["e3d9b5753493c2e2", "e81639531796dbb9"]
 
 test "the same steps lead to the same games, until the edition changes" {
   set_time_limit(120s)

@@ -17,11 +17,13 @@ test "a contest can't be skipped, or played again once it's over" {
   expect game.energy()[you] == 11 and not game.step(:play(:bellow))
 }
 
-// One season's five cards may give no chance to show a habit, so this waits for three.
+// One season's five cards may give no chance to show a habit, so this waits for two.
 test "a player who keeps to a style comes to be known by it" {
   style = each(Style.bully, Style.coward, Style.proud, Style.stubborn)
-  (game, _) = play_until(3, style.founder, played => played.season.number == 4)
-  expect game.youngest().animals[you].habits.style() == style
+  for seed in 0..100 {
+    (game, _) = play_until(seed, style.founder, played => played.season.number == 4)
+    expect game.generations[2..].all(herd => herd.animals[you].habits.style() == style)
+  }
 }
 
 test "every style has its waves, and none is sure to" {

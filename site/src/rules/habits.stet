@@ -112,7 +112,8 @@ pub fn Habits.passed_on(self, edit rng: Rng) -> Habits {
 pub data Choice { card: Card, standoff: Standoff, move: Move }
 
 // The player has no habits to pass on but the ones that they show. These are the habits that would
-// have made the most of the same choices, and among those, the nearest to the ones shown before.
+// have made the most of the same choices. A season's moves leave a lot open, so among those it
+// takes the ones shown before, or else the nearest founder's, or else the nearest of all.
 pub fn shown_by(choices: [Choice], before: Habits) -> Habits {
   claim result.fits_best(choices, before)
 
@@ -123,7 +124,17 @@ pub fn shown_by(choices: [Choice], before: Habits) -> Habits {
     if is_like_no_other and not before.would_make(choices) { result.style() == style }
   }
 
-  best = every_habit().min_by(habits => (habits.misses(choices), habits.distance(before)))
+  best = every_habit().min_by(habits => {
+    founder = Style.all.find_where(style => style.founder == habits)
+    (
+      habits.misses(choices),
+      habits != before,
+      founder is none,
+      habits.distance(before),
+      founder else 0,
+    )
+  })
+
   best else before
 }
 

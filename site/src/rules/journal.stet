@@ -6,7 +6,7 @@ import ./game { Game, Step }
 
 // This goes up whenever the rules change so that saved steps lead to a different game, and
 // editions.tests fails until it does.
-pub const current_edition = 1
+pub const current_edition = 2
 
 pub const seed_count = 1_000_000_000
 

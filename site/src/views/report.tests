@@ -10,13 +10,13 @@ test "a season's results give the player's place and calves, and the next season
   expect energy.count(other => other > energy[you]) == 14
   tab = open_game(5, steps: steps)
   expect headline(tab) == "You came 15th, and have 1 calf."
-  expect tab.texts(css("tr:has(.your-row) td")) == ["15", "You", "Proud", "{energy[you]}", "1"]
+  expect tab.texts(css("tr:has(.your-row) td")) == ["15", "You", "Bully", "{energy[you]}", "1"]
   most = energy.max() else 0
   winner = game.generations[0].animals[energy.find(most) else 0]
   expect tab.texts(css("tbody td"))[..5].join(" ").lower_ascii()
     == "1 {winner.name.lower_ascii()} {winner.habits.style().name} {most} 5"
   expect tab.is_visible(
-    "Your moves mark you as one of the proud, and those are the habits that you pass on."
+    "Your moves mark you as one of the bullies, and those are the habits that you pass on."
   )
   expect tab.texts(css(".banner h2")) == ["The stubborn are on the rise"]
   tab.click("Next season")
@@ -29,7 +29,7 @@ test "the last season leads to the ending, and the best score outlasts a new gam
   calves = game.generations.sum(herd => herd.animals.count(animal => animal.parent == you))
   tab = open_game(5, steps: steps[..steps.size - 1])
   choose(tab, "See your legacy")
-  expect calves == 20 and tab.texts(css(".banner h2")) == ["The Terror of the Ferns"]
+  expect calves == 22 and tab.texts(css(".banner h2")) == ["The Terror of the Ferns"]
   expect headline(tab) == "You had {calves} calves in twelve seasons."
   expect tab.texts(css(".litters b")) == game.your_litters.map(litter => "{litter}")
   choose(tab, "Play again")
