@@ -1,6 +1,7 @@
 // How the animals act out a contest. Times are in seconds since the act began. Every pose is for an
 // animal that comes from the left, so the other one is drawn in a mirror.
-import ../rules/contest { Contest, Move, Side }
+import ../rules/contest { Move, Side }
+import ../rules/scene { Pair }
 import ./motion { blend, ease, progress, pulse }
 import ./triceratops { Pose }
 
@@ -13,12 +14,10 @@ const locked = -168.0
 // One animal's part. `wins` is none after a draw.
 pub type Act = enter | make(Move) | face(Move) | clash(wins: Bool?)
 
-// A side's part in the last of the contest's first `move_count` moves.
-pub fn act_of(contest: Contest, side: Side, move_count: Int) -> Act {
-  move = contest.moves[..move_count].last() else return :enter
-  if move == :lock_horns {
-    return :clash(contest.winner().map(winner => winner == side))
-  }
+// A side's part in the last of the pair's first `move_count` moves.
+pub fn act_of(pair: Pair, side: Side, move_count: Int) -> Act {
+  move = pair.moves[..move_count].last() else return :enter
+  if move == :lock_horns { return :clash(pair.winner.map(winner => winner == side)) }
 
   mover: Side = if move_count % 2 == 1 { :opener } else { :answerer }
   if mover == side { :make(move) } else { :face(move) }

@@ -1,6 +1,11 @@
 test "each side acts its own part" {
-  var duel = Contest((3, 8), (12, 12))
-  expect duel.play(:bellow) and duel.play(:charge) and duel.play(:lock_horns)
+  duel = Pair {
+    opener: none,
+    answerer: none,
+    moves: [:bellow, :charge, :lock_horns],
+    winner: :answerer,
+  }
+
   expect [0, 1, 2, 3].map(count => act_of(duel, :opener, count))
     == [:enter, :make(:bellow), :face(:charge), :clash(false)]
   expect [1, 2, 3].map(count => act_of(duel, :answerer, count))

@@ -1,8 +1,7 @@
 // The player's contest in the front of the picture, and the rest of the herd's behind it.
 import browser
 import ../rules/contest { Side }
-import ../rules/game { Game }
-import ../rules/round { Bout }
+import ../rules/scene { Duel, Pair }
 import ./acting { act_of }
 import ./coat { Coat }
 import ./color { Color, hex, ink }
@@ -12,23 +11,23 @@ import ./pen { Pen, at, dot }
 import ./triceratops { Pose }
 import ./valley
 
-pub fn draw(pen: Pen, game: Game, light: Color, time: F64, clock: F64) {
-  for i, bout in game.season.round.others {
+pub fn draw(pen: Pen, duel: Duel, ferns: Int, light: Color, time: F64, clock: F64) {
+  for i, pair in duel.others {
     (x, y, size) = clearing(i)
     at(pen, x, y, 0.0, () => {
       pen.scale(size, size)
-      draw_distant_bout(pen, game, bout, light, time, clock + 4.0 * scatter(i, 30))
+      draw_distant_pair(pen, duel, pair, light, time, clock + 4.0 * scatter(i, 30))
     })
   }
 
-  yours = game.season.round.your_side()
-  rival = coat_in(game, game.season.round.yours, yours.other())
-  draw_prize(pen, game.season.weather().ferns, light, clock)
+  yours = duel.your_side
+  rival = coat_in(duel.yours, yours.other())
+  draw_prize(pen, ferns, light, clock)
   at(pen, 0.0, -56.0, 0.0, () => {
     pen.scale(-1, 1)
-    draw_fighter(pen, game, yours.other(), rival, light, time, clock + 1.0)
+    draw_fighter(pen, duel, yours.other(), rival, light, time, clock + 1.0)
     pen.scale(-1, 1)
-    draw_fighter(pen, game, yours, coat.yours, light, time, clock)
+    draw_fighter(pen, duel, yours, coat.yours, light, time, clock)
   })
 }
 
@@ -40,14 +39,15 @@ fn clearing(index: Int) -> (F64, F64, F64) {
   (x, -272.0 + 20.0 * row + 3.0 * row * row, 0.09 + 0.03 * row)
 }
 
-fn coat_in(game: Game, bout: Bout, side: Side) -> Coat {
-  if game.animal_in(bout, side) is some(animal) { coat.of(animal) } else { coat.unseen }
+fn coat_in(pair: Pair, side: Side) -> Coat {
+  seen = if side == :opener { pair.opener } else { pair.answerer }
+  if seen is some(animal) { coat.of(animal) } else { coat.unseen }
 }
 
 // The other pairs repeat their last threat until the player's contest ends, and then end theirs.
-fn draw_distant_bout(pen: Pen, game: Game, bout: Bout, light: Color, time: F64, clock: F64) {
-  all_moves = bout.contest.moves.size
-  (moves, moment) = if game.contest().is_over() {
+fn draw_distant_pair(pen: Pen, duel: Duel, pair: Pair, light: Color, time: F64, clock: F64) {
+  all_moves = pair.moves.size
+  (moves, moment) = if duel.is_over {
     (all_moves, time)
   } else if all_moves > 1 {
     (all_moves - 1, clock % 4.0)
@@ -56,8 +56,8 @@ fn draw_distant_bout(pen: Pen, game: Game, bout: Bout, light: Color, time: F64, 
   }
 
   for side in Side.all {
-    pose = acting.pose(act_of(bout.contest, side, moves), moment)
-    triceratops.draw_distant(pen, pose, coat_in(game, bout, side), light)
+    pose = acting.pose(act_of(pair, side, moves), moment)
+    triceratops.draw_distant(pen, pose, coat_in(pair, side), light)
     pen.scale(-1, 1)
   }
 }
@@ -67,17 +67,16 @@ fn draw_prize(pen: Pen, ferns: Int, light: Color, clock: F64) {
   at(pen, 0.0, -84.0, 0.0, () => valley.draw_fern(pen, ferns, hex(0x1f6b3a).under(light), clock))
 }
 
-fn draw_fighter(pen: Pen, game: Game, side: Side, look: Coat, light: Color, time: F64, clock: F64) {
-  contest = game.contest()
-  act = act_of(contest, side, contest.moves.size)
+fn draw_fighter(pen: Pen, duel: Duel, side: Side, look: Coat, light: Color, time: F64, clock: F64) {
+  act = act_of(duel.yours, side, duel.yours.moves.size)
   pose = acting.pose(act, time)
   breath = 0.025 * (clock * 1.8).sin()
   triceratops.draw(pen, Pose { ..pose, head: pose.head + breath }, look, light)
   effects.draw(pen, act, time, light)
   draw_stake(
     pen,
-    contest.fighter(side).stake,
-    if contest.winner() == side.other() { time } else { 0.0 },
+    if side == duel.your_side { duel.your_stake } else { duel.rival_stake },
+    if duel.yours.winner == side.other() { time } else { 0.0 },
   )
 }
 

@@ -1,7 +1,7 @@
 // The nests at a season's end. There's one for each parent, with the best places in front.
 import browser
-import ../rules/game { Game }
-import ../rules/herd { Animal, standings, you }
+import ../rules/herd { Animal, you }
+import ../rules/scene { Hatching }
 import ./coat
 import ./color { Color, hex, ink, ivory }
 import ./motion { ease, pulse }
@@ -20,18 +20,16 @@ const rows = [
   Row { first: 0, end: 3, y: -46.0, size: 1.0 },
 ]
 
-pub fn draw(pen: Pen, game: Game, light: Color, time: F64, clock: F64) {
-  order = standings(game.energy())
-  calves = game.youngest()
+pub fn draw(pen: Pen, hatching: Hatching, light: Color, time: F64, clock: F64) {
   for row in rows {
-    parents = order[row.first..row.end]
-    clutches = parents.map(seat => calves.animals.filter(calf => calf.parent == seat))
+    parents = hatching.order[row.first..row.end]
+    clutches = parents.map(seat => hatching.calves.animals.filter(calf => calf.parent == seat))
     var left = -clutches.sum(clutch => nest_width(clutch)) / 2.0
     for i, clutch in clutches {
       at(pen, (left + nest_width(clutch) / 2.0) * row.size, row.y, 0.0, () => {
         pen.scale(row.size, row.size)
         draw_nest(pen, clutch, light, time - 0.08 * F64(row.first + i), clock + F64(i))
-        draw_name(pen, game.season.herd.animals[parents[i]].name, parents[i] == you)
+        draw_name(pen, hatching.parents.animals[parents[i]].name, parents[i] == you)
       })
 
       left += nest_width(clutch)

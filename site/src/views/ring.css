@@ -1,5 +1,4 @@
 .ring { position: relative; container-type: inline-size }
-canvas { display: block; width: 100%; min-height: 100%; aspect-ratio: 920 / 450; max-height: max(50dvh, 15rem) }
 
 .plate {
   position: absolute;
@@ -35,4 +34,3 @@ canvas { display: block; width: 100%; min-height: 100%; aspect-ratio: 920 / 450;
 
 @keyframes flip { from { transform: rotateY(90deg) scale(1.2) } }
 @media (prefers-reduced-motion: reduce) { .strength { animation: none } }
-@media (max-width: 40rem) { canvas { aspect-ratio: 3 / 2 } }

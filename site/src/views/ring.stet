@@ -1,44 +1,11 @@
 // The picture of the contest, with each animal's card and energy laid over it.
-import browser
-import ../art/arena
-import ../art/pen { fit }
-import ../art/valley { Light, light_at }
+import ../art/arena { Arena }
 import ../play
 import ../rules/contest { Card }
 import ../rules/herd { you }
+import ../rules/scene { Scene }
 import ../words
 import ./report { Banner }
-
-// Every act is over after this many seconds.
-const curtain = 10.0
-
-fn animate(canvas: HTMLCanvasElement) {
-  context = canvas.get_context("2d") else return
-  var sky = wanted_light(), beat = play.beat
-  var clock = await Window.next_frame() / 1000.0
-  var beat_began = clock
-  loop {
-    if play.beat != beat {
-      beat = play.beat
-      beat_began = clock
-    }
-
-    size = fit(canvas, context)
-    if Window.matches_media("(prefers-reduced-motion: reduce)") {
-      arena.draw(context, size, play.current, wanted_light(), curtain, 0.0)
-    } else {
-      arena.draw(context, size, play.current, sky, clock - beat_began, clock)
-    }
-
-    now = await Window.next_frame() / 1000.0
-    sky = sky.toward(wanted_light(), min(3.0 * (now - clock), 1.0))
-    clock = now
-  }
-}
-
-fn wanted_light() -> Light {
-  light_at(if play.current.is_season_over() { :morning } else { play.current.season.hour })
-}
 
 pub view Ring() {
   live game = play.current
@@ -46,12 +13,7 @@ pub view Ring() {
   live is_dueling = @game.phase == :dueling
 
   <div class="ring">
-    <canvas
-      id="arena"
-      role="img"
-      aria-label="The herd in its valley"
-      on.mount={await animate(element)}
-    ></canvas>
+    <Arena scene={Scene.of(@game)} beat={play.beat}/>
     if @game.is_season_over() {
       <Banner/>
     } else {

@@ -1,6 +1,7 @@
 import test_tabs { BrowserTab, css, wait }
 import ../art/coat
 import ../art/color { Color, hex }
+import ../art/valley { light_at }
 import ../rules/game { Game }
 import ../rules/habits { Style }
 import ../rules/players { play_until, true_rival }

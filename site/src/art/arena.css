@@ -1,0 +1,2 @@
+canvas { display: block; width: 100%; min-height: 100%; aspect-ratio: 920 / 450; max-height: max(50dvh, 15rem) }
+@media (max-width: 40rem) { canvas { aspect-ratio: 3 / 2 } }
