@@ -13,5 +13,8 @@ limits site
   only site/src/rules/ may use site/src/rules/contest.Contest.new
   only site/src/rules/ may use site/src/rules/round.Round.deal
   only site/src/rules/ may use site/src/rules/game.Game.new
+  // The art is left off this line, so all that it knows of a contest is the Scene that it's given.
+  only site/src/rules/, site/src/views/, site/src/app, site/src/play, site/src/words, site/src/lore, site/src/sound may use site/src/rules/game.stet, site/src/play.stet
+  only site/src/art/ may use site/src/art/pen.stet except site/src/art/pen.fit
 
 ui site/

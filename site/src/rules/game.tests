@@ -1,6 +1,10 @@
 import ./habits { Habits, Style }
 import ./players { play_until, step_by, true_rival, whole_game }
 
+pub fn new_game_with_rival_card(seed: Int, card: Card) -> Game {
+  Game { ..Game(seed), season: season.first_season_with_rival_card(seed, card) }
+}
+
 test "a game is twelve seasons, and the score is the player's calves" (seed: u16, habits: Habits) {
   game = whole_game(seed, habits)
   expect game.generations.size == 13 and game.your_litters.size == 12

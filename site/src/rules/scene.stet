@@ -62,3 +62,23 @@ fn pair_in(game: Game, bout: Bout) -> Pair {
     winner: bout.contest.winner(),
   }
 }
+
+// Two contests that have gone alike make the same scene, whatever the cards and the energies are.
+// At night that goes for who the rival is too. So anything that's added to a Scene has to be
+// public.
+pub proof fn keeps_secrets(one: Game, other: Game) {
+  spec (here, there) = (one.season.round, other.season.round)
+
+  require one.phase == :dueling and other.phase == :dueling
+  require one.season.number == other.season.number and one.season.hour == other.season.hour
+  require one.contest().moves == other.contest().moves
+  require one.contest().ending == other.contest().ending
+  require here.your_fighter().stake == there.your_fighter().stake
+  require here.rival_fighter().stake == there.rival_fighter().stake
+  require here.others == there.others
+  require if one.season.hour != :night {
+    one.season.herd == other.season.herd and here.rival_seat() == there.rival_seat()
+  }
+
+  claim Scene.of(one) == Scene.of(other)
+}

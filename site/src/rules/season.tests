@@ -1,3 +1,22 @@
+// The first season that a game with this seed deals, except that the rival has traded its first
+// card for this one.
+pub fn first_season_with_rival_card(seed: Int, card: Card) -> Season {
+  var rng = random.new(seed)
+  founders = Herd.founders(edit rng)
+  var same_rng = copy rng
+  dealt = Season(1, founders, edit rng)
+  var hands = List.filled_by(herd_size, _ => deal_hand(edit same_rng))
+  edit hand = hands[dealt.round.rival_seat()]
+  hand.swap(0, hand.find_where(held => (held + 1) / 2 == (card + 1) / 2) else panic("it's fair"))
+  hand[0] = card
+  cards = hands.map(held => held[0])
+  Season {
+    ..dealt,
+    hands,
+    round: Round.deal(founders, dealt.round.energy, cards, :opener, edit same_rng),
+  }
+}
+
 test "every hand has one card from each pair" (seed: u32) {
   var rng = random.new(seed)
   expect deal_hand(edit rng).map(card => (card + 1) / 2).sorted() == [1, 2, 3, 4, 5]
