@@ -1,4 +1,5 @@
-import ./players { true_rival }
+import ./habits { Style }
+import ./players { play_until, true_rival }
 
 test "Tor makes the same scene with a 1 as with a 10, until the contest is over" {
   var strong = Game(595), weak = game.new_game_with_rival_card(595, 1)
@@ -11,4 +12,10 @@ test "Tor makes the same scene with a 1 as with a 10, until the contest is over"
   expect Scene.of(strong) == Scene.of(weak)
   expect strong.step(:play(:lock_horns)) and weak.step(:play(:lock_horns))
   expect Scene.of(strong) != Scene.of(weak)
+}
+
+fn first_night(seed: Int) -> Game { play_until(seed, Style.proud.founder, it => it.is_dark()).0 }
+
+test "the first night makes the same scene, whoever the stranger is" (one: u16, other: u16) {
+  expect Scene.of(first_night(one)) == Scene.of(first_night(other))
 }
