@@ -75,7 +75,8 @@ pub proof fn keeps_secrets(one: Game, other: Game) {
   require one.contest().ending == other.contest().ending
   require here.your_fighter().stake == there.your_fighter().stake
   require here.rival_fighter().stake == there.rival_fighter().stake
-  require here.others == there.others
+  require here.others.size == there.others.size
+  require if one.season.hour != :night or one.contest().is_over() { here.others == there.others }
   require if one.season.hour != :night {
     one.season.herd == other.season.herd and here.rival_seat() == there.rival_seat()
   }
