@@ -1,11 +1,5 @@
 test "each side acts its own part" {
-  duel = Pair {
-    opener: none,
-    answerer: none,
-    moves: [:bellow, :charge, :lock_horns],
-    winner: :answerer,
-  }
-
+  duel = Pair { moves: [:bellow, :charge, :lock_horns], winner: :answerer }
   expect [0, 1, 2, 3].map(count => act_of(duel, :opener, count))
     == [:enter, :make(:bellow), :face(:charge), :clash(false)]
   expect [1, 2, 3].map(count => act_of(duel, :answerer, count))

@@ -25,7 +25,12 @@ pub data Duel {
 }
 
 // A contest as an onlooker sees it. An animal is none if it's too dark to tell.
-pub data Pair { opener: Animal?, answerer: Animal?, moves: List<Move>, winner: Side? }
+pub data Pair {
+  opener: Animal? = none,
+  answerer: Animal? = none,
+  moves: List<Move> = [],
+  winner: Side? = none,
+}
 
 // `order` has the parents' seats, from the first place to the last.
 pub data Hatching { parents: Herd, order: List<Seat>, calves: Herd }
@@ -43,6 +48,9 @@ pub fn Scene.of(game: Game) -> Scene {
 
 fn duel_in(game: Game) -> Duel {
   round = game.season.round
+
+  // In the dark, the other pairs' moves would hint at which of the herd isn't among them.
+  are_others_waiting = game.is_dark() and not game.contest().is_over()
   Duel {
     yours: pair_in(game, round.yours),
     your_side: round.your_side(),
@@ -50,7 +58,11 @@ fn duel_in(game: Game) -> Duel {
     rival_stake: round.rival_fighter().stake,
     is_over: game.contest().is_over(),
     is_paid_out: game.phase == :settled,
-    others: round.others.map(bout => pair_in(game, bout)),
+    others: round.others.map(bout => if are_others_waiting {
+      Pair {}
+    } else {
+      pair_in(game, bout)
+    }),
   }
 }
 
