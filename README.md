@@ -21,7 +21,8 @@ It's written in Stet, whose pages are experimental. It has only been tried in Ch
   except at night.
 - **The night's contest** is the last, and your rival's name, style and energy are hidden until it's
   paid out. The one exception is energy that limits the stakes, being both below 12 and below yours.
-  That figure shows, and with the standings at dusk it may tell you who the rival is.
+  That figure shows, and with the standings at dusk it may tell you who the rival is. The other pairs
+  stand still until your contest is over, since their moves would hint at who isn't among them.
 - **Calves** go to the 15 with the most energy, from five for the first to one for the fifteenth. A tie
   goes to the elder, and you're the eldest. The 35 calves replace everyone but you. A calf's habits may
   slip a notch from its parent's, and about one in ten is a throwback to a founder, so that a style can
@@ -39,11 +40,16 @@ eggs have hatched.
 
 A save records the edition of the rules that it was played under, and only that edition replays it.
 
-- **An earlier edition's save** gives way to a new herd, and the page says why until your first move.
-  The best score and the mute setting are kept.
-- **A later edition's save** is left alone. The page asks you to reload, takes no steps and starts no
-  new herd.
+- **An earlier edition's save** gives way to a new herd, and the page says why until your first move,
+  or until you start over. The best score and the mute setting are kept. A save from before there were
+  editions counts as the first, and this is the second.
+- **A later edition's save** is left alone. The page shows a request to reload in place of the game,
+  takes no steps and starts no new herd. A tab that's still running the first edition doesn't know
+  this, and saves the game as its own if you play on in it.
 - **A damaged save** gives way to a new game.
+
+When you change the rules, rules/editions.tests fails, and says how to start a new edition. Whatever
+else a new edition saves, it has to keep the number in `edition`, where older tabs look for it.
 
 ## The rules that it keeps
 
@@ -60,30 +66,37 @@ the markup, and play.stet paces and saves the game.
 | The herd's size never changes | Every herd has exactly 36 animals. | |
 | Calves are allotted by results | The standings list every animal once, in order of energy, and a tie goes to the elder. Each animal has just its place's litter, so more energy never means fewer calves. | The sizes of the litters. |
 | Habits are inherited | A calf is within one notch of its parent's habits, unless it's a throwback, which has all the habits of a founder. A calf is your kin just when its parent is. | How notches are counted, and how often a calf slips or is a throwback. |
-| Your calves copy the way you played | Each of your moves in the season is recorded, with its card. No habits would have made more of those moves than the ones that you pass on, and none that make as many are nearer to last season's. | That keeping to a style gets you known by it, in one seed's games. |
+| Your calves copy the way you played | Each of your moves in the season is recorded, with its card. No habits would have made more of those moves than the ones that you pass on, and of those that make as many, you get the ones that come first by the rule above. If you played just as one founder would and no other, you're known by its style, unless last season's habits would have made every move too. | That keeping to a style gets you known by it within two seasons, in 100 seeds' games. Which is taken of several that are equally near and are no founder's. |
 | Whatever wins this season is what you face in the next | A season's herd doesn't change. The next season's is bred from it by the rules above, from the energy after the night's contests. The game keeps each of those herds, and your real litter in each, and ends only after the twelfth season. | That a game gets to its end, adding up the score, and laying out the family chart. |
-| The rival's card is secret | `Game.rival_card` gives nothing until the contest is over, and gives the right card once it's paid out. | That the page shows no other sign of it. |
-| At night the rival's style is hidden | During the night's contest, `Game.rival` and `Game.animal_in` name nobody, in any pair. At other times they name the right animal. | That the picture and the standings show no name or color. |
+| The rival's card is secret | `Game.rival_card` gives nothing until the contest is over, and gives the right card once it's paid out. | That the markup and the sounds give no other sign of it. |
+| At night the rival's style is hidden | During the night's contest, `Game.rival` and `Game.animal_in` name nobody, in any pair. At other times they name the right animal. | That the words and the standings show no name or color. |
+| At night the rival's energy is hidden | During the night's contest, `Game.rival_energy` gives nothing unless it's both below 12 and below yours. Otherwise it gives the right figure. The limit on stakes is never above 12. | That the plate and the notes follow it, and that no other words tell it. |
+| The picture has no tells | Until the payout, two contests with the same moves, stakes and outcome, in the same setting, make the same Scene, whatever the cards and the energies. At night they do whoever the rival is, and until the contest is over, whatever the other pairs did. | That the picture shows what it should, and that the pace of the moves tells nothing. |
+| A save knows its rules | Only a save of this edition is ever replayed. It's resumed with all its steps, an earlier one's with none, and a later one's not at all. | Reading the edition from saved text, the notices, and that a later save is never written over. That the rules don't change within an edition, by a fingerprint of 150 games and of every habit's moves. |
 
 The proofs are about calls that return, so they don't rule out a panic. Indexes, sums and each plain
 `require` are checked at run time.
 
-**The secrets.** Code outside rules/ doesn't compile if it reads a card or a contest's seats, so it has
-to ask the Game. package.stet also stops the views and the art from dealing cards or playing a copy of
-the game forward. A new public function in rules/ could still give a secret away, and so could `==` on
-two values that hold one. So secrets.tests compares the rival's pixels in games that differ in its card
-or its style, and the page's words in games that differ in its card. It also looks for colors among the
-distant pairs at night. It samples a grid about 20 pixels apart, and can miss a smaller mark. The saved
-seed tells every card to someone who reads the browser's storage.
+**The secrets.** Code outside rules/ doesn't compile if it reads a card, a fighter's energy or a
+contest's seats, so it has to ask the Game. package.stet also stops the views from dealing cards or
+playing a copy of the game forward. The art can't use the Game or the page's state at all. It paints
+the main picture from a Scene (rules/scene.stet), so a mark anywhere in it that depends on a secret
+either doesn't compile or breaks the Scene's proof.
 
-**Other tests.** Nothing about the page itself is proved, and nor is saving. Its tests read back the
-words, the figures and pixels of both canvases. They try reloads, two tabs, a tab that has fallen
-behind, a full disk and damaged saves, and compare what the keys read with what the pointer does. Many
-of those pin one seed's game, so they need new figures when the rules change. rules/referee.tests
-follows whole games of random moves, on generated seeds, and keeps its own books by the figures in this
-file. Others play whole games, to check that every style has its waves, and that reading your rival
-earns more than keeping to a founder's style. sound.tests checks which tones a contest asks for, but no
-test listens to them.
+The views do have the Game, so there a new public function in rules/ could still give a secret away,
+and so could `==` on two values that hold one. secrets.tests compares the page's words in games that
+differ in the rival's card or its hidden energy, and samples the picture. It would miss a tell that a
+view made by styling, or by painting over the canvas itself. The saved seed tells every card to someone
+who reads the browser's storage.
+
+**Other tests.** Nothing about the page itself is proved, nor its use of storage. Its tests read back
+the words, the figures and pixels of both canvases. They try reloads, two tabs, a tab that has fallen
+behind, a full disk, damaged saves and other editions', and compare what the keys read with what the
+pointer does. Many of those pin one seed's game, so they need new figures when the rules change.
+rules/referee.tests follows whole games of random moves, on generated seeds, and keeps its own books by
+the figures in this file. Others play whole games, to check that every style has its waves, and that
+reading your rival earns more than keeping to a founder's style. sound.tests checks which tones a
+contest asks for, but no test listens to them.
 
 ## Stet's parts
 
