@@ -137,7 +137,7 @@ test "the stranger's energy stays hidden when it's exactly 12, or the same as yo
   expect tab.texts(css(".energy")) == ["{yours} energy", "Energy hidden"]
 }
 
-// What's heard includes the names of the controls and the pictures, as a screen reader gives them.
+// `screen` includes the names of the controls and the pictures, as a screen reader gives them.
 test "nights that are alike for the player read the same, whatever the stranger's energy" {
   set_time_limit(120s)
 
@@ -146,7 +146,7 @@ test "nights that are alike for the player read the same, whatever the stranger'
   first_night = play_until(seed, Style.proud.founder, it => it.is_dark()).0
   (energy, card, place) =
     (first_night.energy()[you], first_night.your_card(), first_night.your_place())
-  heard = open_first_night(seed).screen()
+  words = open_first_night(seed).screen()
 
   // The strangers that are compared have different energies, and none of them limits the stakes.
   var compared = Set.of([true_rival_energy(first_night)])
@@ -155,7 +155,7 @@ test "nights that are alike for the player read the same, whatever the stranger'
     theirs = true_rival_energy(game)
     is_alike = (game.energy()[you], game.your_card(), game.your_place()) == (energy, card, place)
     if not is_alike or theirs < min(energy, 12) or compared.has(theirs) { continue }
-    expect open_first_night(other).screen() == heard
+    expect open_first_night(other).screen() == words
     compared.add(theirs)
     if compared.size == 6 { break }
   }

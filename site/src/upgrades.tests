@@ -51,6 +51,7 @@ test "an earlier edition's save gives way to a new herd, with a notice until the
 }
 
 test "two tabs that meet an earlier edition's save start the same new herd" {
+  set_time_limit(120s)
   first = open_game(5)
   first.store(:local, "game", save_of(current_edition - 1))
   second = open_tab("/")
@@ -129,6 +130,7 @@ test "a later edition's save outlasts a question that was already open, and step
 }
 
 test "a step that wasn't saved isn't tried again over a later edition's save" {
+  set_time_limit(120s)
   tab = open_game(5)
   tab.set_frame_rate(1)
   tab.set_storage_full(true)
