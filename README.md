@@ -23,6 +23,20 @@ It's written in Stet, whose pages are experimental. It has only been tried in Ch
   paid out. The one exception is energy that limits the stakes, being both below 12 and below yours.
   That figure shows, and with the standings at dusk it may tell you who the rival is. The other pairs
   stand still until your contest is over, since their moves would hint at who isn't among them.
+- **A record** has a line for each of an animal's contests this season that has been paid out: the
+  hour, the opponent, the moves, the energy won or lost (with ferns, without grazing), and its own card
+  if that was shown. A card is shown if horns met, or if you were in that contest. The other pairs'
+  contests join the records when yours is paid out. Open one from the standings or the results.
+- **The five pairs,** 1–2 to 9–10, are in each record, and under both cards in a contest. The pair of
+  each shown card is crossed off, and so is that of the card that you're holding. Nothing is crossed
+  off by guesswork. During the night's contest only your own record and pairs can be seen, and any
+  other record that's open closes. So does one whose herd has gone, as when another tab plays on.
+- **The challenge.** Once a season, after the payout at dawn, in the morning or in the afternoon, you
+  may choose your next rival from those ahead of you in the standings. The round is drawn as it would
+  have been, and then that animal changes places with the rival that you drew. Each takes over the
+  other's opponent, and its turn to open or answer. The challenge is spent even if you'd have drawn that
+  animal anyway, and an unused one isn't carried over. It isn't a move when your habits are read, and
+  both your records mark the contest.
 - **Calves** go to the 15 with the most energy, from five for the first to one for the fifteenth. A tie
   goes to the elder, and you're the eldest. The 35 calves replace everyone but you. A calf's habits may
   slip a notch from its parent's, and about one in ten is a throwback to a founder, so that a style can
@@ -38,11 +52,14 @@ The game is saved in your browser after every step, and all its tabs play the sa
 has fallen behind, a move only brings it up to date. A game counts toward your best score once its last
 eggs have hatched.
 
-A save records the edition of the rules that it was played under, and only that edition replays it.
+A save records the edition of the rules that it was played under, and is only replayed by rules that
+make the same game of it. This is the third edition, which added the challenge.
 
-- **An earlier edition's save** gives way to a new herd, and the page says why until your first move,
+- **The second edition's save** goes on where it was, with its records and no notice, since a game with
+  no challenge is the same in both. Your next step saves it as the third's.
+- **The first edition's save** gives way to a new herd, and the page says why until your first move,
   or until you start over. The best score and the mute setting are kept. A save from before there were
-  editions counts as the first, and this is the second.
+  editions counts as the first.
 - **A later edition's save** is left alone. The page shows a request to reload in place of the game,
   takes no steps and starts no new herd. A tab that's still running the first edition doesn't know
   this, and saves the game as its own if you play on in it.
