@@ -2,14 +2,19 @@
 import ./contest { Card }
 import ./game { Game, Step }
 import ./habits { Habits, Style }
-import ./herd { Animal }
+import ./herd { Animal, Seat }
 import ./journal { Journal }
+import ./season { Hour }
 
 // Who the rival is, even in the dark.
 pub fn true_rival(game: Game) -> Animal { game.season.herd.animals[game.season.round.rival_seat()] }
 
 // The energy that the rival brought to the contest, even if it's hidden.
 pub fn true_rival_energy(game: Game) -> Int { game.season.round.rival_fighter().energy }
+
+pub fn seat_of(game: Game, name: Str) -> Seat {
+  Seat(game.season.herd.animals.find_where(animal => animal.name == name) else panic("no {name}"))
+}
 
 // The step that a player with these habits would take now.
 pub fn step_by(habits: Habits, game: Game) -> Step {
@@ -27,6 +32,11 @@ pub fn play_until(seed: Int, habits: Habits, is_done: fn(Game) -> Bool) -> (Game
   }
 
   (played, steps)
+}
+
+// The first season, as the proud founder plays it, once the contest at this hour is paid out.
+pub fn after_payout(seed: Int, hour: Hour) -> (Game, List<Step>) {
+  play_until(seed, Style.proud.founder, it => it.season.hour == hour and it.phase == :settled)
 }
 
 pub fn whole_game(seed: Int, habits: Habits) -> Game {

@@ -7,12 +7,15 @@ import ./game { Game, Step }
 import ./habits { Choice, Style, shown_by }
 import ./herd { Herd }
 import ./journal { Journal }
+import ./record { Line, Record }
 import ./round { Bout }
+import ./season { Hour }
 
-// What the referee has noted in one season. The first two have an entry for each seat.
+// What the referee has noted in one season. The first three have an entry for each seat.
 data Books {
   energy: List<Int> = List.filled(36, 12),
   cards: List<List<Int>> = List.filled(36, List<Int>()),
+  lines: List<List<Line>> = List.filled(36, List<Line>()),
   your_choices: List<Choice> = [],
 }
 
@@ -40,13 +43,38 @@ fn Books.follow(edit self, bout: Bout, herd: Herd, ferns: Int) {
     has_yielded = moves.last() == :yield
     wins = if has_yielded { moves.size % 2 == me } else { cards[me] > cards[rival] }
     @cards[seats[me]].push(cards[me])
-    @energy[seats[me]] += if not has_yielded and cards[me] == cards[rival] {
+    gain = if not has_yielded and cards[me] == cards[rival] {
       ferns / 2
     } else if wins {
       stakes[rival] + ferns
     } else {
       -stakes[me]
     }
+
+    @energy[seats[me]] += gain
+    line = Line {
+      hour: Hour.all[@lines[seats[me]].size],
+      opponent: seats[rival],
+      side: if me == 0 { :opener } else { :answerer },
+      moves,
+      gain,
+      card: if has_yielded and not seats.has(0) { none } else { cards[me] },
+    }
+
+    @lines[seats[me]].push(line)
+  }
+}
+
+fn Books.check_records(self, game: Game, is_dark: Bool = false) {
+  for seat, lines in @lines {
+    record = Record.of(game, seat)
+    expect (record is none) == (is_dark and seat != 0)
+    seen = record else continue
+    var cards = lines.filter_map(line => line.card)
+    if seat == 0 { cards.push(game.your_card()) }
+    expect seen.lines == lines
+    expect seen.pairs.map(pair => (pair.low, pair.is_crossed_off))
+      == [1, 3, 5, 7, 9].map(low => (low, cards.has(low) or cards.has(low + 1)))
   }
 }
 
@@ -100,7 +128,11 @@ test "a whole game agrees with the referee's books" (seed: u32) {
       }
 
       expect sitting.game.energy().map(it => Int(it)) == books.energy
-      while sitting.game.phase == :dueling { sitting.step_at_random() }
+      while sitting.game.phase == :dueling {
+        books.check_records(sitting.game, is_dark: hour == 4)
+        sitting.step_at_random()
+      }
+
       round = sitting.game.season.round
       for bout in round.others + [round.yours] {
         books.follow(bout, herd, [2, 6, 2, 0][season % 4])
@@ -109,9 +141,11 @@ test "a whole game agrees with the referee's books" (seed: u32) {
       expect sitting.game.energy().map(it => Int(it)) == books.energy
       expect sitting.game.rival_energy()
         == books.energy[max(round.yours.opener, round.yours.answerer)]
+      books.check_records(sitting.game)
       sitting.step(:go_on)
     }
 
+    books.check_records(sitting.game)
     for hand in books.cards {
       expect hand.map(card => (card + 1) / 2).sorted() == [1, 2, 3, 4, 5]
     }

@@ -48,7 +48,7 @@ spec fn has_everyone_once(bouts: [Bout]) -> Bool {
     }
 }
 
-spec fn Bout.has(self, seat: Int) -> Bool { @opener == seat or @answerer == seat }
+internal fn Bout.has(self, seat: Int) -> Bool { @opener == seat or @answerer == seat }
 
 pub spec fn Round.bouts(self) -> [Bout] { [@yours] + @others }
 
@@ -140,6 +140,15 @@ fn Bout.move_by_habit(edit self, herd: Herd) {
 
 pub fn Round.your_side(self) -> Side {
   if @yours.opener == you { :opener } else { :answerer }
+}
+
+// The contest that an animal is in, and its side there.
+internal fn Round.place_of(self, seat: Seat) -> (Bout, Side) {
+  claim @bouts().has(result.0) and result.0.seat(result.1) == seat
+
+  found = if @yours.has(seat) { some(@yours) } else { @others.first_where(it => it.has(seat)) }
+  bout = found else panic("every animal has a contest")
+  (bout, if bout.opener == seat { :opener } else { :answerer })
 }
 
 internal fn Round.rival_seat(self) -> Seat { @yours.seat(@your_side().other()) }

@@ -2,7 +2,7 @@
 import random { Rng }
 import ./contest { Card, Move, Side, Stage }
 import ./habits { Choice, Habits, shown_by }
-import ./herd { Herd, herd_size, you }
+import ./herd { Herd, Seat, herd_size, you }
 import ./round { Round }
 
 pub const starting_energy = 12
@@ -27,6 +27,8 @@ pub type Season {
   pub readonly herd: Herd,
   pub readonly hour: Hour = :dawn,
   pub readonly round: Round,
+  // The rounds before this one, from dawn.
+  internal readonly earlier: List<Round> = [],
   // For each seat, a card for each hour.
   hands: List<List<Card>>,
   your_choices: List<Choice> = [],
@@ -37,13 +39,17 @@ pub type Season {
   // Each animal plays through one fair hand, a card to a round.
   claim @hands.size == herd_size and every hand in @hands { is_fair(hand) }
   claim @round.is_dealt(@hands.map(hand => hand[Int(@hour)]))
+  claim @earlier.size == Int(@hour)
+  claim every i, past in @earlier {
+    past.yours.contest.is_over() and past.is_dealt(@hands.map(hand => hand[i]))
+  }
   claim every method {
     @number == old @number and @herd == old @herd and @hands == old @hands
   }
   // Only a move of the player's changes the record of their moves.
   claim every method except [play] { @your_choices == old @your_choices }
   claim every method except [begin_next_round] {
-    @hour == old @hour and @round.energy == old @round.energy
+    @hour == old @hour and @round.energy == old @round.energy and @earlier == old @earlier
   }
   // Nobody is ever too tired to bellow.
   claim every energy in @round.energy { energy >= Stage.bellow.price }
@@ -63,6 +69,9 @@ internal fn Season.new(number: Int, herd: Herd, edit rng: Rng) -> Season {
   round = Round.deal(herd, energy, hands.map(hand => hand[0]), your_side(number, :dawn), edit rng)
   Season { number, herd, round, hands }
 }
+
+// The card that an animal was dealt for the round with this index.
+pub spec fn Season.card_of(self, seat: Seat, index: Int) -> Card? { @hands[seat].get(index) }
 
 pub spec fn Season.is_fresh(self) -> Bool {
   @hour == :dawn
@@ -126,6 +135,7 @@ internal fn Season.begin_next_round(edit self, edit rng: Rng) {
   proved require @round.yours.contest.is_over()
   claim Int(@hour) == Int(old @hour) + 1
   claim @round.your_side() != old @round.your_side()
+  claim @earlier == old @earlier + [old @round]
 
   // Each animal keeps all of its energy, however much that is.
   claim every seat, left in (old self).energy_after_round() {
@@ -133,6 +143,7 @@ internal fn Season.begin_next_round(edit self, edit rng: Rng) {
   }
 
   energy = @energy_after_round().map(left => Size(left + grazing))
+  @earlier.push(@round)
   @hour = Hour.all[Int(@hour) + 1]
   cards = @hands.map(hand => hand[Int(@hour)])
   @round = Round.deal(@herd, energy, cards, your_side(@number, @hour), edit rng)
@@ -143,6 +154,7 @@ pub spec fn Season.is_one_move_after(self, before: Season) -> Bool {
   (moves, earlier) = (@round.yours.contest.moves, before.round.yours.contest.moves)
   @hands == before.hands
     and @hour == before.hour
+    and @earlier == before.earlier
     and @round.energy == before.round.energy
     and @round.others == before.round.others
     and earlier.is_prefix_of(moves)
@@ -152,6 +164,7 @@ pub spec fn Season.is_one_move_after(self, before: Season) -> Bool {
 pub spec fn Season.is_one_round_after(self, before: Season) -> Bool {
   @hands == before.hands
     and Int(@hour) == Int(before.hour) + 1
+    and @earlier == before.earlier + [before.round]
     and @your_choices == before.your_choices
     and every seat, left in before.energy_after_round() { @round.energy[seat] == left + grazing }
 }
