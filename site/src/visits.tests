@@ -25,6 +25,11 @@ pub fn choose(tab: BrowserTab, button: Str) {
 
 pub fn headline(tab: BrowserTab) -> Text { tab.texts(css(".controls strong")).join("") }
 
+pub fn crossed_off(tab: BrowserTab, within: Str) -> List<Text> {
+  expect tab.texts(css("{within} .pairs span")) == ["1–2", "3–4", "5–6", "7–8", "9–10"]
+  tab.texts(css("{within} .crossed-off"))
+}
+
 pub fn pixel(tab: BrowserTab, canvas: Str, x: F64, y: F64) -> Color {
   found = tab.color_at(css(canvas), x, y)
   Color { red: F64(found.r), green: F64(found.g), blue: F64(found.b) }

@@ -146,8 +146,12 @@ pub fn Round.your_side(self) -> Side {
 internal fn Round.place_of(self, seat: Seat) -> (Bout, Side) {
   claim @bouts().has(result.0) and result.0.seat(result.1) == seat
 
-  found = if @yours.has(seat) { some(@yours) } else { @others.first_where(it => it.has(seat)) }
-  bout = found else panic("every animal has a contest")
+  bout = if @yours.has(seat) {
+    @yours
+  } else {
+    @others.first_where(it => it.has(seat)) else panic("every animal has a contest")
+  }
+
   (bout, if bout.opener == seat { :opener } else { :answerer })
 }
 

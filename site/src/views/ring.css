@@ -11,6 +11,8 @@
 }
 #rival { left: auto; right: 0.9em; flex-direction: row-reverse; text-align: right }
 .plate > div { display: grid; padding: 0.4em 0.7em; border-radius: 0.6em; background: #1c1512c9; line-height: 1.3 }
+.counted { position: absolute; top: calc(100% + 0.4em); left: 0; font-size: 0.92em }
+#rival .counted { left: auto; right: 0 }
 .stake { color: var(--amber); font-weight: 700 }
 
 .strength {

@@ -1,10 +1,12 @@
-// The picture of the contest, with each animal's card and energy laid over it.
+// The picture of the contest, with each animal's card, energy and pairs laid over it.
 import ../art/arena { Arena }
 import ../play
 import ../rules/contest { Card }
 import ../rules/herd { you }
+import ../rules/record { Record }
 import ../rules/scene { Scene }
 import ../words
+import ./pairs { Pairs }
 import ./report { Banner }
 
 pub view Ring() {
@@ -23,6 +25,7 @@ pub view Ring() {
         card={@game.your_card()}
         energy={@game.energy()[you]}
         stake={if @is_dueling { @round.your_fighter().stake } else { none }}
+        seen={Record.of(@game, you)}
       />
       <Plate
         id="rival"
@@ -30,13 +33,14 @@ pub view Ring() {
         card={@game.rival_card()}
         energy={@game.rival_energy()}
         stake={if @is_dueling { @round.rival_fighter().stake } else { none }}
+        seen={Record.of_rival(@game)}
       />
     }
   </div>
 }
 
 // A card that's face down is none, so its strength is nowhere in the markup.
-view Plate(name: Str, card: Card?, energy: Int?, stake: Int?, ...div) {
+view Plate(name: Str, card: Card?, energy: Int?, stake: Int?, seen: Record?, ...div) {
   <div class="plate" ...>
     if card is some(strength) {
       <b class="strength" key={strength}><small>"Strength "</small>"{strength}"</b>
@@ -50,5 +54,8 @@ view Plate(name: Str, card: Card?, energy: Int?, stake: Int?, ...div) {
       </span>
       if stake is some(amount) { <span class="stake">"{amount} at stake"</span> }
     </div>
+    if seen is some(record) {
+      <Pairs class="counted" name={name} pairs={record.pairs}/>
+    }
   </div>
 }

@@ -1,0 +1,18 @@
+// The five pairs that a hand is dealt from, with those that have been seen crossed off.
+import ../rules/record { CardPair }
+
+// A screen reader passes over a line through the text, so the label says it in words.
+fn spoken(pairs: [CardPair]) -> Text {
+  gone = pairs.filter(pair => pair.is_crossed_off).map(pair => "{pair.low} or {pair.low + 1}")
+  "crossed off: {if gone.is_empty() { "none" } else { gone.join(", ") }}"
+}
+
+pub view Pairs(name: Str, pairs: List<CardPair>, ...span) {
+  live owner = if name == "You" { "Your" } else { "{name}'s" }
+
+  <span class="pairs" role="img" aria-label="{@owner} pairs, {spoken(pairs)}" ...>
+    for pair in pairs key pair.low {
+      <span class.crossed-off={pair.is_crossed_off}>"{pair.low}–{pair.low + 1}"</span>
+    }
+  </span>
+}
