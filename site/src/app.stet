@@ -8,6 +8,7 @@ import ./play
 import ./views/controls { Controls }
 import ./views/family_chart { FamilyChart }
 import ./views/masthead { Masthead }
+import ./views/record_sheet { RecordSheet }
 import ./views/report { Results }
 import ./views/ring { Ring }
 import ./views/rival { RivalNotes }
@@ -42,6 +43,7 @@ view Page() {
         }
       </aside>
       <FamilyChart/>
+      <RecordSheet/>
     }
     <dialog.ConfirmDialog/>
     <tooltips.Tooltips/>

@@ -26,8 +26,19 @@ fn rival_pixels(tab: BrowserTab) -> List<List<Color>> {
   List.filled_by(10, row => scan(tab, -210 + 20 * row, 0, 20))
 }
 
+// Twins have the same rival, but the rest of their herds have other names, which the bars give.
+fn words_of(tab: BrowserTab) -> Text {
+  var words = tab.screen()
+  for place in 0..36 {
+    name = tab.name_of(css("#place-{place}")).cut(':').0
+    words = words.replace("[{name}: ", "[Place {place}: ")
+  }
+
+  words
+}
+
 fn expect_alike(one: BrowserTab, other: BrowserTab) {
-  expect one.screen() == other.screen()
+  expect words_of(one) == words_of(other)
   expect rival_pixels(one) == rival_pixels(other)
 }
 
@@ -50,7 +61,7 @@ test "a rival looks the same whether it holds a 1 or a 10, until horns meet" {
 
   for tab in [weak, strong] { tab.click("Lock horns") }
   wait(3s)
-  expect weak.screen() != strong.screen() and rival_pixels(weak) != rival_pixels(strong)
+  expect words_of(weak) != words_of(strong) and rival_pixels(weak) != rival_pixels(strong)
 }
 
 fn open_still(is_wanted: fn(Game) -> Bool, browser: Str = "tab") -> BrowserTab {

@@ -30,6 +30,15 @@ pub fn crossed_off(tab: BrowserTab, within: Str) -> List<Text> {
   tab.texts(css("{within} .crossed-off"))
 }
 
+pub fn open_record(tab: BrowserTab, name: Str) {
+  tab.click(css("#standings li[data-tip^='{name}: ']"))
+}
+
+// The cells of each line of the record that's open.
+pub fn record_lines(tab: BrowserTab) -> List<Text> {
+  tab.texts(css("#record td")).chunks(5).map(cells => cells.join(" | "))
+}
+
 pub fn pixel(tab: BrowserTab, canvas: Str, x: F64, y: F64) -> Color {
   found = tab.color_at(css(canvas), x, y)
   Color { red: F64(found.r), green: F64(found.g), blue: F64(found.b) }

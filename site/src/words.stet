@@ -1,7 +1,8 @@
 // What the page says about a contest.
-import ./rules/contest { Move }
+import ./rules/contest { Move, Side }
 import ./rules/game { Game }
 import ./rules/habits { Style }
+import ./rules/record { Line }
 
 pub fn capitalized(word: Str) -> Text { word[..1].upper_ascii() + word[1..] }
 
@@ -14,6 +15,10 @@ pub table move_name(move: Move) -> Str {
 }
 
 pub fn style_name(style: Style) -> Text { capitalized(style.name) }
+
+pub fn possessive(name: Str) -> Text {
+  if name == "You" { "Your" } else { "{name}'s" }
+}
 
 pub fn rival_name(game: Game) -> Text { game.rival()?.name else "A stranger" }
 
@@ -105,4 +110,28 @@ pub fn payout(game: Game) -> Text {
   if winner != round.your_side() { return "You lose {-gain} energy." }
   if ferns == 0 { return "You gain {gain} energy." }
   "You gain {gain} energy: {round.rival_fighter().stake} from your rival and {ferns} from the ferns."
+}
+
+table move_made(move: Move) -> Str {
+  :yield      => "yielded"
+  :lock_horns => "locked horns"
+  :bellow     => "bellowed"
+  :paw        => "pawed"
+  :charge     => "charged"
+}
+
+// Who made which moves, in a line of the record of the animal called `name`.
+pub fn story(line: Line, name: Str, opponent: Str) -> Text {
+  var parts = List<Text>(), mover = Side.opener
+  for turn, move in line.moves {
+    who = if mover == line.side { name } else { opponent }
+    parts.push("{if who == "You" and turn > 0 { "you" } else { who }} {move_made(move)}")
+    mover = mover.other()
+  }
+
+  parts.join(", ")
+}
+
+pub fn outcome(gain: Int) -> Text {
+  if gain > 0 { "won {gain}" } else if gain < 0 { "lost {-gain}" } else { "no change" }
 }

@@ -37,3 +37,11 @@ test "each move says what it costs, or why it can't be made" {
   expect Move.all.map(move => move_cost(answered, move))
     == ["lose 3", "match 6", "too late", "too late", "stake 12"]
 }
+
+test "a line says who made each move, whichever of them opened" {
+  moves: List<Move> = [:bellow, :paw, :charge, :lock_horns]
+  line = Line { hour: :dawn, opponent: 0, side: :answerer, moves, gain: 0, card: 4 }
+  expect story(line, "Yew", "You") == "You bellowed, Yew pawed, you charged, Yew locked horns"
+  expect story(line, "You", "Yew") == "Yew bellowed, you pawed, Yew charged, you locked horns"
+  expect [14, 0, -12].map(outcome) == ["won 14", "no change", "lost 12"]
+}

@@ -1,5 +1,6 @@
 // The five pairs that a hand is dealt from, with those that have been seen crossed off.
 import ../rules/record { CardPair }
+import ../words
 
 // A screen reader passes over a line through the text, so the label says it in words.
 fn spoken(pairs: [CardPair]) -> Text {
@@ -8,9 +9,7 @@ fn spoken(pairs: [CardPair]) -> Text {
 }
 
 pub view Pairs(name: Str, pairs: List<CardPair>, ...span) {
-  live owner = if name == "You" { "Your" } else { "{name}'s" }
-
-  <span class="pairs" role="img" aria-label="{@owner} pairs, {spoken(pairs)}" ...>
+  <span class="pairs" role="img" aria-label="{words.possessive(name)} pairs, {spoken(pairs)}" ...>
     for pair in pairs key pair.low {
       <span class.crossed-off={pair.is_crossed_off}>"{pair.low}–{pair.low + 1}"</span>
     }

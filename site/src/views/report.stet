@@ -5,10 +5,12 @@ import ../lore
 import ../play
 import ../rules/game { Game }
 import ../rules/habits { Style }
-import ../rules/herd { litter_at, standings, you }
+import ../rules/herd { Seat, litter_at, standings, you }
+import ../words
+import ./record_sheet
 import ./rival { StyleName }
 
-data Placing { place: Int, name: Text, style: Text, energy: Int, calves: Int, is_yours: Bool }
+data Placing { place: Int, name: Text, style: Text, energy: Int, calves: Int, seat: Seat }
 Placing is fields.Fields
 
 fn placings(game: Game) -> List<Placing> {
@@ -23,7 +25,7 @@ fn placings(game: Game) -> List<Placing> {
       style: animal.habits.style().name,
       energy: energy[seat],
       calves: litter_at(place),
-      is_yours: seat == you,
+      seat,
     })
   }
 
@@ -45,7 +47,15 @@ pub view Results() {
     <data_table.Table table={@table} label="The season's results" cards={false} class="placings">
       view cell(row, field) {
         if field == "name" {
-          <span class.your-row={row.is_yours}>{row.name}</span>
+          <button
+            class="link row-link"
+            class.your-row={row.seat == you}
+            aria-label="{words.possessive(row.name)} record"
+            aria-haspopup="dialog"
+            on.click={record_sheet.open(row.seat)}
+          >
+            {row.name}
+          </button>
         } else if field == "style" and Style.from_name(row.style) is some(kind) {
           <StyleName kind={kind}/>
         } else {

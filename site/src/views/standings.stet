@@ -1,8 +1,9 @@
-// The race for calves, as a bar for each animal's energy.
+// The race for calves, as a bar for each animal's energy, which opens its record.
 import widgets/list_keys
 import ../lore
 import ../play
 import ../rules/herd { herd_size, litter_at, standings, you }
+import ./record_sheet
 
 // A bar shows its tooltip while it has the focus.
 fn focus_by_key(event: KeyEvent, from: Size) {
@@ -37,31 +38,49 @@ pub view Standings() {
         // In the dark, a bar's color or name would give away the rival that has that much energy.
         is_known = seat == you or not @game.is_dark()
         label = "{if is_known { animal.name[..] } else { "Someone" }}: {@energy[seat]} energy"
+
+        // A bar that opens nothing has no button, and takes the focus itself.
+        stop = if place == @focused_place { 0 } else { -1 }
+        height = 80 * @energy[seat] / @tallest
         <li
-          id="place-{place}"
-          aria-label={label}
+          id={if is_known { none } else { "place-{place}" }}
+          aria-label={if is_known { none } else { label }}
           data-tip={label}
-          tabindex={if place == @focused_place { 0 } else { -1 }}
-          on.focus={@focused_place = place}
+          tabindex={if is_known { none } else { stop }}
+          on.focusin={@focused_place = place}
           on.keydown={focus_by_key(event, place)}
         >
-          <i
-            class={
-              if seat == you {
-                "yours"
-              } else if is_known {
-                animal.habits.style().name
-              } else {
-                "unseen"
-              }
-            }
-            style.height="{80 * @energy[seat] / @tallest}%"
-          ></i>
+          if is_known {
+            <button
+              id="place-{place}"
+              class="plain"
+              aria-label={label}
+              aria-haspopup="dialog"
+              aria-describedby="standings-hint"
+              data-tip={label}
+              tabindex={stop}
+              on.click={record_sheet.open(seat)}
+            >
+              <i
+                class={if seat == you { "yours" } else { animal.habits.style().name }}
+                style.height="{height}%"
+              ></i>
+            </button>
+          } else {
+            <i class="unseen" style.height="{height}%"></i>
+          }
           <small>
             if litter_at(place) > 0 { "{litter_at(place)}" }
           </small>
         </li>
       }
     </ol>
+    <p id="standings-hint" class="muted">
+      if @game.is_dark() {
+        "In the dark, only your own record opens."
+      } else {
+        "Choose a bar to open its record."
+      }
+    </p>
   </section>
 }

@@ -1,0 +1,101 @@
+import json
+import test_tabs { BrowserTab, css, open_tab, role, wait }
+import ../rules/journal { Journal }
+import ../rules/players { after_payout }
+import ../visits { choose, crossed_off, headline, open_game, open_record, record_lines }
+
+with test_tabs
+
+fn expect_record(tab: BrowserTab, name: Str, lines: List<Text>, gone: List<Text>) {
+  open_record(tab, name)
+  expect record_lines(tab) == lines and crossed_off(tab, "#record") == gone
+  tab.click("Close")
+}
+
+test "the records are empty at dawn, and each has a line after the payout" {
+  set_time_limit(120s)
+  tab = open_game(0)
+  expect_record(tab, "You", [], ["5–6"])
+  expect_record(tab, "Gorse", [], [])
+  choose(tab, "Charge")
+  expect_record(tab, "You", ["Dawn | Ginkgo | You charged, Ginkgo yielded | won 3 | 5"], ["5–6"])
+  expect_record(tab, "Ginkgo", ["Dawn | You | You charged, Ginkgo yielded | lost 1 | 2"], ["1–2"])
+  expect_record(tab, "Holly", ["Dawn | Umber | Holly pawed, Umber yielded | won 3 | not shown"], [])
+  clash = "Gorse bellowed, Lichen locked horns"
+  expect_record(tab, "Gorse", ["Dawn | Lichen | {clash} | won 5 | 10"], ["9–10"])
+}
+
+test "an open record gets its line when your contest is paid out, and no key plays on behind it" {
+  tab = open_game(0)
+  tab.click("Charge")
+  open_record(tab, "Gorse")
+  wait(1500ms)
+  expect headline(tab) == "Ginkgo backs away." and record_lines(tab) == []
+  wait(1s)
+  expect record_lines(tab).size == 1
+  tab.press("n")
+  expect tab.is_visible("Contest 1 of 5")
+}
+
+test "in the night's contest only your own record opens" {
+  set_time_limit(120s)
+  tab = open_game(0, steps: after_payout(0, :dusk).1)
+  open_record(tab, "Burdock")
+  expect record_lines(tab).size == 4 and crossed_off(tab, "#record") == []
+  tab.click("Close")
+  choose(tab, "Next contest")
+  expect tab.count(css("#standings button")) == 1
+  tab.click(css("#place-0"))
+  tab.press("enter")
+  expect tab.count(css("dialog")) == 0
+  open_record(tab, "You")
+  expect record_lines(tab).size == 4 and crossed_off(tab, "#record").size == 5
+  tab.click("Close")
+  choose(tab, "Yield")
+  open_record(tab, "Burdock")
+  expect record_lines(tab).size == 5 and crossed_off(tab, "#record") == ["5–6"]
+}
+
+test "when another tab goes on to the night, any record but yours closes, and stays closed" {
+  set_time_limit(120s)
+  (name, is_yours) = each(("Burdock", false), ("You", true))
+  tab = open_game(0, steps: after_payout(0, :dusk).1)
+  open_record(tab, name)
+  other = open_tab("/")
+  other.set_frame_rate(4)
+  for button in ["Next contest", "Yield"] {
+    choose(other, button)
+    expect tab.is_visible(css("#record")) == is_yours
+  }
+}
+
+test "a record closes when another tab starts a new herd" {
+  tab = open_game(0)
+  open_record(tab, "Gorse")
+  expect tab.is_visible(role(:dialog, "Gorse's record"))
+  tab.store(:local, "game", json.encode(Journal(1)))
+  expect tab.count(css("dialog")) == 0
+}
+
+test "the results open the records of the season that has ended" {
+  set_time_limit(120s)
+  tab = open_game(0, steps: after_payout(0, :night).1 + [:go_on])
+  tab.click("Burdock's record")
+  expect tab.texts(css("#record h2")) == ["Burdock's record Bully"]
+  expect record_lines(tab).size == 5 and crossed_off(tab, "#record") == ["5–6"]
+  expect record_lines(tab)[1]
+    == "Morning | Quartz | Quartz bellowed, Burdock yielded | lost 1 | not shown"
+  tab.press("escape")
+  tab.press("enter")
+  expect tab.is_visible(role(:dialog, "Burdock's record"))
+}
+
+test "the keys open a bar's record, and come back to the bar" {
+  tab = open_game(0, steps: after_payout(0, :dawn).1)
+  tab.focus(css("#place-0"))
+  tab.press("right")
+  tab.press(each("enter", "space"))
+  expect tab.is_visible(role(:dialog, "Fennel's record"))
+  tab.press("escape")
+  expect tab.count(css("dialog")) == 0 and tab.is_focused(css("#place-1"))
+}
