@@ -17,6 +17,16 @@ pub fn open_save(text: Str, browser: Str = "tab") -> BrowserTab {
   tab
 }
 
+pub fn open_on_phone(seed: Int, steps: List<Step>, width: Int = 390, height: Int = 800) -> BrowserTab {
+  tab = open_blank_tab()
+  tab.add_touch_screen()
+  tab.resize(width, height)
+  tab.set_frame_rate(4)
+  tab.store(:local, "game", json.encode(Journal(seed, steps: steps)))
+  tab.visit("/")
+  tab
+}
+
 // Clicks a button, and waits for the rival's answer and any payout.
 pub fn choose(tab: BrowserTab, button: Str) {
   tab.click(button)

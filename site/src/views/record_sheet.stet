@@ -54,7 +54,10 @@ pub view RecordSheet() {
         </h2>
         <button on.click={@opened = none}>"Close"</button>
       </header>
-      <Pairs name={animal.name} pairs={record.pairs}/>
+      <div class="row">
+        <Pairs name={animal.name} pairs={record.pairs}/>
+        <span class="muted">"{play.current.energy()[seat]} energy"</span>
+      </div>
       if record.lines.is_empty() {
         <p class="muted">"No contest has been paid out yet this season."</p>
       } else {

@@ -65,6 +65,7 @@ pub view Standings() {
                 class={if seat == you { "yours" } else { animal.habits.style().name }}
                 style.height="{height}%"
               ></i>
+              <span>{animal.name}</span>
             </button>
           } else {
             <i class="unseen" style.height="{height}%"></i>
