@@ -2,17 +2,17 @@
 import json { Json }
 import random { Rng }
 import ./contest { Card, Contest, Move, Side, Stage }
-import ./herd { Animal, Herd, litter_at, standings, you }
+import ./herd { Animal, Herd, Seat, litter_at, standings, you }
 import ./round { Bout }
-import ./season { Season }
+import ./season { Hour, Season }
 
 pub const season_count = 12
 
 // A contest is `settled` once it has been paid out. The calves hatch after a season's last one.
 pub type Phase = dueling | settled | hatching | finished
 
-// What the player can do.
-pub type Step = play(Move) | go_on
+// What the player can do. A challenge goes on to the next round, against the animal in that seat.
+pub type Step = play(Move) | go_on | challenge(Seat)
 pub Step is Json
 
 pub type Game {
@@ -123,12 +123,34 @@ pub fn Game.your_place(self) -> Int {
   standings(@energy()).find(you) else panic("every seat is in the standings")
 }
 
+// Whether the player could challenge now, if anyone were ahead of them.
+pub fn Game.is_time_to_challenge(self) -> Bool {
+  @phase == :settled and Int(@season.hour) < Int(Hour.dusk) and @season.has_challenge()
+}
+
+// The animals that the player may challenge now, in the order of the standings.
+pub fn Game.challengeable(self) -> List<Seat> {
+  claim every seat: Seat { result.has(seat) == @may_challenge(seat) }
+  claim result.is_prefix_of(standings(@energy()))
+
+  if @is_time_to_challenge() { standings(@energy())[..@your_place()] } else { [] }
+}
+
+// The player wins any tie, so only more energy puts an animal ahead of them.
+spec fn Game.may_challenge(self, seat: Seat) -> Bool {
+  @phase == :settled
+    and @season.hour is :dawn | :morning | :afternoon
+    and (every round in @season.earlier + [@season.round] { not round.is_challenge })
+    and @energy()[seat] > @energy()[you]
+}
+
 // Returns false if the step can't be taken now.
 pub fn Game.step(edit self, step: Step) -> Bool {
   claim if not result { identical(self, old self) }
   claim result == match step {
     :play(move) => old @season.round.is_your_turn() and old @contest().allows(move)
     :go_on => old @phase is :settled | :hatching
+    :challenge(seat) => (old self).may_challenge(seat)
   }
 
   claim if result and step is :play(move) { @contest().moves == old @contest().moves + [move] }
@@ -137,7 +159,9 @@ pub fn Game.step(edit self, step: Step) -> Bool {
   // Going on leads to the next round, then the hatching, and then the next season or the end.
   claim if result and step == :go_on {
     if old @season.hour != :night {
-      @phase == :dueling and @season.is_one_round_after(old @season)
+      @phase == :dueling
+        and @season.is_one_round_after(old @season)
+        and not @season.round.is_challenge
     } else if old @phase == :settled {
       @phase == :hatching and @season == old @season
     } else if old @season.number < season_count {
@@ -147,14 +171,24 @@ pub fn Game.step(edit self, step: Step) -> Bool {
     }
   }
 
+  claim if result and step is :challenge(seat) {
+    @phase == :dueling
+      and @season.is_one_round_after(old @season)
+      and @season.round.is_challenge
+      and @season.round.rival_seat() == seat
+  }
+
   if step is :play(move) { return @season.play(move) }
+  if step is :challenge(seat) {
+    if not @challengeable().has(seat) { return false }
+    @begin_next_round(seat)
+    return true
+  }
+
   match @phase {
     :dueling | :finished => return false
     :settled if @season.hour == :night => @hatch()
-    :settled => {
-      @season.begin_next_round(edit @rng)
-      @phase = :dueling
-    }
+    :settled => @begin_next_round(none)
     :hatching if @season.number == season_count => @phase = :finished
     :hatching => {
       @season = Season(@season.number + 1, @youngest(), edit @rng)
@@ -163,6 +197,14 @@ pub fn Game.step(edit self, step: Step) -> Bool {
   }
 
   true
+}
+
+fn Game.begin_next_round(edit self, challenged: Seat?) {
+  proved require @phase == :settled and @season.hour != :night
+  proved require challenged is none or (challenged != you and @season.has_challenge())
+
+  @season.begin_next_round(edit @rng, challenged: challenged)
+  @phase = :dueling
 }
 
 fn Game.hatch(edit self) {

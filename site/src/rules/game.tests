@@ -1,5 +1,5 @@
 import ./habits { Habits, Style }
-import ./players { play_until, step_by, true_rival, whole_game }
+import ./players { after_payout, play_on, play_until, seat_of, step_by, true_rival, whole_game }
 
 pub fn new_game_with_rival_card(seed: Int, card: Card) -> Game {
   Game { ..Game(seed), season: season.first_season_with_rival_card(seed, card) }
@@ -59,4 +59,41 @@ fn total_score(habits_for: fn(Game) -> Habits) -> Int {
   }
 
   total
+}
+
+fn after_challenge(hour: Hour, name: Str) -> Game {
+  var game = after_payout(0, hour).0
+  expect game.step(:challenge(seat_of(game, name)))
+  game.catch_up()
+  game
+}
+
+fn play_to(game: Game, phase: Phase) -> Game {
+  play_on(game, Style.proud.founder, it => it.phase == phase).0
+}
+
+// Who opens against whom in this animal's contest.
+fn meeting(game: Game, name: Str) -> List<Text> {
+  bout = game.season.round.place_of(seat_of(game, name)).0
+  [bout.opener, bout.answerer].map(seat => game.season.herd.animals[seat].name)
+}
+
+test "the challenged animal changes places with the rival that you drew" {
+  plain = after_payout(0, :afternoon).0
+  expect meeting(plain, "You") == ["You", "Mica"] and meeting(plain, "Sedge") == ["Sedge", "Gorse"]
+  game = play_to(after_challenge(:morning, "Gorse"), :settled)
+  expect meeting(game, "You") == ["You", "Gorse"] and meeting(game, "Sedge") == ["Sedge", "Mica"]
+  expect ["You", "Gorse", "Sedge", "Mica"].map(name => game.energy()[seat_of(game, name)])
+    == [34, 22, 32, 19]
+  ended = play_to(game, :hatching)
+  expect ended.your_place() == 3 and ended.energy()[you] == 42 and ended.score() == 3
+}
+
+test "challenging the rival that you'd have drawn spends the challenge, and changes nothing else" {
+  game = play_to(after_challenge(:dawn, "Cairn"), :settled)
+  expect not game.season.has_challenge() and game.challengeable() == []
+  ended = play_to(game, :hatching)
+  expect ended.your_place() == 14 and ended.energy()[you] == 31 and ended.score() == 1
+  expect play_to(ended, :dueling).season.has_challenge()
+  expect play_to(ended, :finished).generations == whole_game(0, Style.proud.founder).generations
 }

@@ -23,7 +23,11 @@ pub fn step_by(habits: Habits, game: Game) -> Step {
 
 // Plays by these habits until `is_done`, and returns the game and the steps that were taken.
 pub fn play_until(seed: Int, habits: Habits, is_done: fn(Game) -> Bool) -> (Game, List<Step>) {
-  var played = Game(seed), steps = List<Step>()
+  play_on(Game(seed), habits, is_done)
+}
+
+pub fn play_on(game: Game, habits: Habits, is_done: fn(Game) -> Bool) -> (Game, List<Step>) {
+  var played = game, steps = List<Step>()
   while not is_done(played) {
     step = step_by(habits, played)
     expect played.step(step)

@@ -16,6 +16,7 @@ pub data Line {
   gain: Int,
   // This is none if it wasn't shown.
   card: Card?,
+  is_challenge: Bool = false,
 }
 
 // Every hand has either `low` or the card above it.
@@ -74,6 +75,7 @@ fn line_in(round: Round, hour: Hour, seat: Seat, ferns: u8) -> Line {
     moves: bout.contest.moves,
     gain: bout.contest.gain(side, ferns),
     card: if is_shown { bout.contest.fighter(side).card } else { none },
+    is_challenge: round.is_challenge and bout.has(you),
   }
 }
 
@@ -92,6 +94,7 @@ spec fn Line.is_true_of(self, round: Round, seat: Seat, ferns: u8) -> Bool {
       and bout.seat(@side.other()) == @opponent
       and @moves == bout.contest.moves
       and @gain == bout.contest.gain(@side, ferns)
+      and @is_challenge == (round.is_challenge and (seat == you or @opponent == you))
       and @card == if is_shown { some(bout.contest.fighter(@side).card) } else { none }
   }
 }

@@ -1,11 +1,11 @@
 // A referee who follows whole games by README.md alone, with its own figures and its own books. The
-// player moves at random, and nothing here depends on what a seed deals.
+// player moves and challenges at random, and nothing here depends on what a seed deals.
 import json
 import random { Rng }
 import ./contest { Move, Stage, Standoff }
 import ./game { Game, Step }
 import ./habits { Choice, Style, shown_by }
-import ./herd { Herd }
+import ./herd { Herd, Seat, all_seats }
 import ./journal { Journal }
 import ./record { Line, Record }
 import ./round { Bout }
@@ -17,6 +17,7 @@ data Books {
   cards: List<List<Int>> = List.filled(36, List<Int>()),
   lines: List<List<Line>> = List.filled(36, List<Line>()),
   your_choices: List<Choice> = [],
+  challenge_hour: Int? = none,
 }
 
 fn Books.follow(edit self, bout: Bout, herd: Herd, ferns: Int) {
@@ -52,13 +53,15 @@ fn Books.follow(edit self, bout: Bout, herd: Herd, ferns: Int) {
     }
 
     @energy[seats[me]] += gain
+    hour = @lines[seats[me]].size
     line = Line {
-      hour: Hour.all[@lines[seats[me]].size],
+      hour: Hour.all[hour],
       opponent: seats[rival],
       side: if me == 0 { :opener } else { :answerer },
       moves,
       gain,
       card: if has_yielded and not seats.has(0) { none } else { cards[me] },
+      is_challenge: seats.has(0) and @challenge_hour == hour,
     }
 
     @lines[seats[me]].push(line)
@@ -76,6 +79,28 @@ fn Books.check_records(self, game: Game, is_dark: Bool = false) {
     expect seen.pairs.map(pair => (pair.low, pair.is_crossed_off))
       == [1, 3, 5, 7, 9].map(low => (low, cards.has(low) or cards.has(low + 1)))
   }
+}
+
+// Who may be challenged once the contest at this hour is paid out.
+fn Books.leaders(self, hour: Int) -> List<Seat> {
+  if hour > 2 or @challenge_hour is not none { return [] }
+  ahead = all_seats().filter(seat => @energy[seat] > @energy[0])
+  ahead.sorted_by(seat => (-@energy[seat], seat))
+}
+
+fn seating(game: Game) -> List<Seat> {
+  round = game.season.round
+  ([round.yours] + round.others).flat_map(bout => [bout.opener, bout.answerer])
+}
+
+// Beside the game that went on without it, a challenge has two animals in each other's places.
+fn check_challenge(before: Game, after: Game, chosen: Seat) {
+  var plain = before
+  expect plain.step(:go_on)
+  drawn = max(plain.season.round.yours.opener, plain.season.round.yours.answerer)
+  expect seating(after) == seating(plain)
+    .map(seat => if seat == drawn { chosen } else if seat == chosen { drawn } else { seat })
+  expect after.energy() == plain.energy() and after.your_card() == plain.your_card()
 }
 
 fn Books.check_calves(self, elders: Herd, calves: Herd) {
@@ -111,6 +136,10 @@ fn Sitting.step(edit self, step: Step) {
 // Does the next thing, which is chosen at random if it's up to the player.
 fn Sitting.step_at_random(edit self) {
   if @game.advance() { return }
+  if @whims.below(4) == 0 and @whims.choice(@game.challengeable()) is some(seat) {
+    return @step(:challenge(seat))
+  }
+
   allowed = Move.all.filter(move => @game.contest().allows(move))
   step: Step = if @whims.choice(allowed) is some(move) { :play(move) } else { :go_on }
   @step(step)
@@ -130,6 +159,7 @@ test "a whole game agrees with the referee's books" (seed: u32) {
       expect sitting.game.energy().map(it => Int(it)) == books.energy
       while sitting.game.phase == :dueling {
         books.check_records(sitting.game, is_dark: hour == 4)
+        expect sitting.game.challengeable() == []
         sitting.step_at_random()
       }
 
@@ -142,7 +172,20 @@ test "a whole game agrees with the referee's books" (seed: u32) {
       expect sitting.game.rival_energy()
         == books.energy[max(round.yours.opener, round.yours.answerer)]
       books.check_records(sitting.game)
-      sitting.step(:go_on)
+      leaders = books.leaders(hour)
+      expect sitting.game.challengeable() == leaders
+      for seat in all_seats() {
+        if not leaders.has(seat) { expect not sitting.game.step(:challenge(seat)) }
+      }
+
+      if sitting.whims.below(3) == 0 and sitting.whims.choice(leaders) is some(chosen) {
+        before = sitting.game
+        sitting.step(:challenge(chosen))
+        check_challenge(before, sitting.game, chosen)
+        books.challenge_hour = hour + 1
+      } else {
+        sitting.step(:go_on)
+      }
     }
 
     books.check_records(sitting.game)

@@ -21,6 +21,8 @@ pub type Round {
   pub readonly yours: Bout,
   // These are played to the end as soon as they're dealt.
   pub readonly others: List<Bout>,
+  // Whether the player chose their rival.
+  pub readonly is_challenge: Bool = false,
 }
   claim @energy.size == herd_size
   // The energy that limits an animal's stake is the energy that it really has.
@@ -29,6 +31,7 @@ pub type Round {
   claim every bout in @others { bout.contest.is_over() }
   claim @yours.opener == you or @yours.answerer == you
   claim has_everyone_once([@yours] + @others)
+  claim every method { @is_challenge == old @is_challenge }
   // Once a round is dealt, nobody gets another card, another rival or more energy.
   claim every method {
     @energy == old @energy and @others == old @others and every side: Side {
@@ -79,15 +82,23 @@ pub fn Round.deal(
   cards: [Card],
   your_side: Side,
   edit rng: Rng,
+  challenged: Seat? = none,
 ) -> Round {
   require energy.size == herd_size and cards.size == herd_size
+  proved require challenged != you
+  claim result.is_challenge == (challenged is not none)
+  claim if challenged is some(seat) { result.rival_seat() == seat }
   claim result.energy == energy
   claim result.is_dealt(cards)
   claim result.follows_habits(herd)
   claim result.your_side() == your_side
   claim result.yours.contest.moves.is_empty() and not result.yours.contest.is_over()
 
-  line = line_up(your_side, edit rng)
+  var line = line_up(your_side, edit rng)
+  if challenged is some(seat) {
+    line.swap(Int(your_side.other()), line.find(seat) else panic("everyone is in the line"))
+  }
+
   var others = List<Bout>()
   for pair in 1..herd_size / 2 {
     invariant others.size == pair - 1
@@ -110,7 +121,7 @@ pub fn Round.deal(
   }
 
   prove every i, seat in line { bouts[i / 2].has(seat) }
-  Round { energy, yours, others }
+  Round { energy, yours, others, is_challenge: challenged is not none }
 }
 
 // The seats in a random order, except that the player is in the first pair.

@@ -43,6 +43,8 @@ pub type Season {
   claim every i, past in @earlier {
     past.yours.contest.is_over() and past.is_dealt(@hands.map(hand => hand[i]))
   }
+  // The player has one challenge a season at most.
+  claim @earlier.count(past => past.is_challenge) + (if @round.is_challenge { 1 } else { 0 }) <= 1
   claim every method {
     @number == old @number and @herd == old @herd and @hands == old @hands
   }
@@ -76,6 +78,7 @@ pub spec fn Season.card_of(self, seat: Seat, index: Int) -> Card? { @hands[seat]
 pub spec fn Season.is_fresh(self) -> Bool {
   @hour == :dawn
     and @your_choices.is_empty()
+    and @has_challenge()
     and @round.yours.contest.moves.is_empty()
     and every energy in @round.energy { energy == starting_energy }
 }
@@ -98,6 +101,11 @@ fn your_side(number: Int, hour: Hour) -> Side {
 pub fn weather_of(number: Int) -> Weather { Weather.all[(number - 1) % Weather.all.size] }
 
 pub fn Season.weather(self) -> Weather { weather_of(@number) }
+
+// Whether the player's challenge is still unspent.
+pub fn Season.has_challenge(self) -> Bool {
+  not @round.is_challenge and @earlier.all(past => not past.is_challenge)
+}
 
 internal fn Season.play(edit self, move: Move) -> Bool {
   spec before = old @round.yours.contest
@@ -130,8 +138,11 @@ internal fn Season.energy_after_round(self) -> List<Size> {
   @round.energy_after(@weather().ferns)
 }
 
-internal fn Season.begin_next_round(edit self, edit rng: Rng) {
+internal fn Season.begin_next_round(edit self, edit rng: Rng, challenged: Seat? = none) {
   require @hour != :night
+  proved require challenged is none or (challenged != you and @has_challenge())
+  claim @round.is_challenge == (challenged is not none)
+  claim if challenged is some(seat) { @round.rival_seat() == seat }
   proved require @round.yours.contest.is_over()
   claim Int(@hour) == Int(old @hour) + 1
   claim @round.your_side() != old @round.your_side()
@@ -146,7 +157,8 @@ internal fn Season.begin_next_round(edit self, edit rng: Rng) {
   @earlier.push(@round)
   @hour = Hour.all[Int(@hour) + 1]
   cards = @hands.map(hand => hand[Int(@hour)])
-  @round = Round.deal(@herd, energy, cards, your_side(@number, @hour), edit rng)
+  @round =
+    Round.deal(@herd, energy, cards, your_side(@number, @hour), edit rng, challenged: challenged)
 }
 
 // The Game's claims use these two to say that it never deals a season again.
@@ -157,6 +169,7 @@ pub spec fn Season.is_one_move_after(self, before: Season) -> Bool {
     and @earlier == before.earlier
     and @round.energy == before.round.energy
     and @round.others == before.round.others
+    and @round.is_challenge == before.round.is_challenge
     and earlier.is_prefix_of(moves)
     and moves.size == earlier.size + 1
 }
