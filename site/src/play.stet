@@ -19,7 +19,7 @@ pub live best_score = @best.value
 pub var current = saved_game()
 
 // Until the first move of the new herd, what's saved is still the earlier edition's game.
-pub live have_rules_changed = @saved.value.edition < current_edition
+pub live have_rules_changed = @saved.value.is_outdated()
 
 var has_found_later_edition = false
 pub live must_reload = @has_found_later_edition or @saved.value.edition > current_edition

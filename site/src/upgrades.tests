@@ -5,7 +5,7 @@ import ./rules/game { Phase }
 import ./rules/habits { Style }
 import ./rules/journal { current_edition }
 import ./rules/players { play_until }
-import ./visits { choose, headline, open_game, open_save }
+import ./visits { choose, headline, open_game, open_record, open_save, record_lines }
 
 with test_tabs
 
@@ -30,9 +30,9 @@ fn later_saves() -> List<Text> {
   ]
 }
 
-test "an earlier edition's save gives way to a new herd, with a notice until the first move" {
+test "the first edition's save gives way to a new herd, with a notice until the first move" {
   set_time_limit(120s)
-  tab = open_save(each(unmarked_save(), save_of(current_edition - 1)))
+  tab = open_save(each(unmarked_save(), save_of(1)))
   tab.store(:local, "best", "20")
   tab.store(:local, "muted", "true")
   dealt = tab.texts(css(".plate"))
@@ -50,16 +50,35 @@ test "an earlier edition's save gives way to a new herd, with a notice until the
   expect notices(tab) == [] and tab.texts(css("header, .contest")) == played
 }
 
-test "two tabs that meet an earlier edition's save start the same new herd" {
+test "two tabs that meet the first edition's save start the same new herd" {
   set_time_limit(120s)
   first = open_game(5)
-  first.store(:local, "game", save_of(current_edition - 1))
+  first.store(:local, "game", save_of(1))
   second = open_tab("/")
   second.set_frame_rate(4)
   expect notices(first) == [new_rules] and notices(second) == [new_rules]
   expect first.texts(css(".plate")) == second.texts(css(".plate"))
   choose(second, "Yield")
   expect notices(first) == [] and first.texts(css(".plate")) == second.texts(css(".plate"))
+}
+
+// The second edition wrote this, just after the morning's payout.
+const morning_save = `{"edition":2,"seed":0,"steps":[{"play":"charge"},"go_on",{"play":"yield"}]}`
+
+test "the second edition's save goes on where it was, with its records and no notice" {
+  set_time_limit(120s)
+  tab = open_save(morning_save)
+  expect notices(tab) == [] and tab.texts(css("#you .energy")) == ["17 energy"]
+  for name in ["You", "Gorse", "Holly"] {
+    open_record(tab, name)
+    expect record_lines(tab).size == 2
+    tab.click("Close")
+  }
+
+  expect tab.stored(:local, "game") == morning_save
+  choose(tab, "Next contest")
+  expect tab.stored(:local, "game")
+    == morning_save.replace(`"edition":2`, `"edition":3`).replace("]}", `,"go_on"]}`)
 }
 
 fn start_over(tab: BrowserTab) {

@@ -6,26 +6,44 @@ import sha256 { Sha256 }
 import ./contest { Move, Stage, Standoff }
 import ./game { Game, Step }
 import ./habits { Habits }
-import ./herd { Herd }
-import ./journal { current_edition }
+import ./herd { Herd, all_seats }
+import ./journal { current_edition, oldest_resumable_edition }
 
 // One for each edition, from the first. If the test below fails, the rules have changed. Add the
 // new fingerprint at the end and raise `current_edition`. Never edit one, since people have its
 // saves.
-const fingerprints = ["e3d9b5753493c2e2", "e81639531796dbb9"]
+const fingerprints = ["e3d9b5753493c2e2", "e81639531796dbb9", "8227ef5c026a0f1f"]
 
 test "the same steps lead to the same games, until the edition changes" {
   set_time_limit(120s)
-  var record = Sha256()
-  for seed in 0..150 { note_game(edit record, seed) }
-  note_every_habit(edit record)
-  expect codec.hex(record.digest()[..8]) == fingerprints[fingerprints.size - 1]
+  expect fingerprint(steps_of(current_edition)) == fingerprints[fingerprints.size - 1]
   expect current_edition == fingerprints.size
 }
 
-// The steps are tried blindly, so that the rules have no say in which they are.
-fn note_game(edit record: Sha256, seed: Int) {
+// If this fails, that edition's saves can't go on, so raise `oldest_resumable_edition`.
+test "an earlier edition's saves only go on while its steps lead to the same games" {
+  set_time_limit(120s)
+  for edition in oldest_resumable_edition..current_edition {
+    expect fingerprint(steps_of(edition)) == fingerprints[edition - 1]
+  }
+}
+
+// Going on is listed often enough that challenges come at each hour, and some seasons have none.
+fn steps_of(edition: Int) -> List<Step> {
   steps = Move.all.map(move => Step.play(move)) + [Step.go_on]
+  if edition < 3 { return steps }
+  steps + List.filled(15, Step.go_on) + all_seats().map(seat => Step.challenge(seat))
+}
+
+fn fingerprint(steps: [Step]) -> Text {
+  var record = Sha256()
+  for seed in 0..150 { note_game(edit record, seed, steps) }
+  note_every_habit(edit record)
+  codec.hex(record.digest()[..8])
+}
+
+// The steps are tried blindly, so that the rules have no say in which they are.
+fn note_game(edit record: Sha256, seed: Int, steps: [Step]) {
   var game = Game(seed), whims = random.stream(seed, 1)
   while game.phase != :finished {
     step = steps[whims.below(steps.size)]

@@ -6,7 +6,10 @@ import ./game { Game, Step }
 
 // This goes up whenever the rules change so that saved steps lead to a different game, and
 // editions.tests fails until it does.
-pub const current_edition = 2
+pub const current_edition = 3
+
+// The editions since this one have only added steps, so its saves still lead to the same games.
+pub const oldest_resumable_edition = 2
 
 pub const seed_count = 1_000_000_000
 
@@ -40,18 +43,24 @@ pub fn read(text: Str) -> Journal? {
   json.try_decode<Journal>(text)
 }
 
-// The game to go on with, or none if it's a later edition's. An earlier edition's gives way to a
-// new herd, whose seed follows from the old one, so that neither a reload nor another tab deals it
+pub fn Journal.is_outdated(self) -> Bool { @edition < oldest_resumable_edition }
+
+// The game to go on with, or none if it's a later edition's. An outdated one gives way to a new
+// herd, whose seed follows from the old one, so that neither a reload nor another tab deals it
 // again.
 pub fn Journal.resumed(self) -> Journal? {
   claim (result is none) == (@edition > current_edition)
   claim if @edition == current_edition { result == self }
   claim if result is some(next) { next.edition == current_edition }
-  claim if result is some(next) and @edition != current_edition { next.steps.is_empty() }
+  claim if @edition == 2 {
+    result is some(next) and next.seed == @seed and next.steps == @steps
+  }
+
+  claim if result is some(next) and @edition < 2 { next.steps.is_empty() }
 
   if @edition > current_edition { return none }
-  if @edition == current_edition { return self }
-  var rng = random.stream(@seed, current_edition)
+  if not @is_outdated() { return Journal(@seed, steps: @steps) }
+  var rng = random.stream(@seed, oldest_resumable_edition)
   Journal(rng.below(seed_count))
 }
 

@@ -21,7 +21,19 @@ test "a save says which edition it's of, and one that doesn't say is of the firs
   expect json.decode<Journal>(`{"seed":5,"steps":[]}`).edition == 1
 }
 
-test "an earlier edition's save gives way to another seed, and none of its steps" (seed: u32) {
-  next = Journal { edition: current_edition - 1, seed, steps: [:play(:yield)] }.resumed()
+test "a challenge is saved as its seat" {
+  expect json.encode(Step.challenge(12)) == `{"challenge":12}`
+}
+
+test "the second edition's save goes on with all its steps" (seed: u32, steps: List<Step>) {
+  expect Journal { edition: 2, seed, steps }.resumed() == Journal(seed, steps: steps)
+}
+
+test "the first edition's save gives way to the herd that the second gave it" {
+  expect Journal { edition: 1, seed: 5 }.resumed() == Journal(817_594_885)
+}
+
+test "the first edition's save gives way to another seed, and none of its steps" (seed: u32) {
+  next = Journal { edition: 1, seed, steps: [:play(:yield)] }.resumed()
   expect next is some(fresh) and fresh == Journal(fresh.seed) and fresh.seed != seed
 }
