@@ -28,6 +28,9 @@ aside { display: grid; grid-template-rows: auto 1fr; gap: 0.75rem; min-width: 0 
 .padded :is(h2, p, hgroup) { margin: 0 }
 .padded h2 { font-size: 1.15rem }
 .padded hgroup p { font-size: 0.85rem }
+.dialog-top { display: flex; flex-wrap: nowrap; align-items: center; justify-content: space-between; gap: 1rem; margin-bottom: 0.5rem }
+.dialog-top h2 { margin: 0; font: 700 1.35rem / 1.3 var(--font-heading); outline: none }
+.dialog-top button { flex: none; min-height: 2.75rem }
 button.primary { background: var(--amber); color: #2b1d16 }
 
 /* art/coat.stet has the same colors, for the canvases. */

@@ -17,7 +17,12 @@ pub fn open_save(text: Str, browser: Str = "tab") -> BrowserTab {
   tab
 }
 
-pub fn open_on_phone(seed: Int, steps: List<Step>, width: Int = 390, height: Int = 800) -> BrowserTab {
+pub fn open_on_phone(
+  seed: Int,
+  steps: List<Step>,
+  width: Int = 390,
+  height: Int = 800,
+) -> BrowserTab {
   tab = open_blank_tab()
   tab.add_touch_screen()
   tab.resize(width, height)

@@ -112,6 +112,16 @@ pub fn payout(game: Game) -> Text {
   "You gain {gain} energy: {round.rival_fighter().stake} from your rival and {ferns} from the ferns."
 }
 
+pub fn challenge_status(game: Game) -> Str {
+  if not game.season.has_challenge() { return "You've spent this season's challenge." }
+  if game.season.hour is :dusk | :night { return "It's too late to use this season's challenge." }
+  if game.is_time_to_challenge() and game.challengeable().is_empty() {
+    return "You still have this season's challenge, but you're first, so there's nobody to challenge."
+  }
+
+  "You still have this season's challenge."
+}
+
 table move_made(move: Move) -> Str {
   :yield      => "yielded"
   :lock_horns => "locked horns"

@@ -1,4 +1,4 @@
-.controls { display: grid; gap: 0.5rem; padding: 0.7rem 1rem 1rem; text-align: center }
+.controls { display: grid; gap: 0.5rem; padding: 0.7rem 1rem; text-align: center }
 p { display: grid; align-content: start; min-height: 3.2rem; margin: 0; color: var(--muted-foreground) }
 p strong { color: var(--foreground); font: 700 1.3rem / 1.35 var(--font-heading) }
 
@@ -14,6 +14,7 @@ button { height: 3.5rem; font-size: 1.05rem; font-weight: 700 }
 @media (max-width: 40rem) {
   p { min-height: 5.6rem }
   p strong { font-size: 1.1rem }
+  .primary { flex: 1; min-width: 0; max-width: 16rem }
   .move { flex-basis: 30% }
   .yield, .lock_horns { flex-basis: 45% }
 }

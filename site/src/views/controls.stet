@@ -4,6 +4,7 @@ import ../play
 import ../rules/contest { Move }
 import ../rules/game { season_count }
 import ../words
+import ./challenge { ChallengeButton }
 
 pub view Controls() {
   live game = play.current
@@ -32,9 +33,12 @@ pub view Controls() {
     <div class="buttons">
       match @game.phase {
         :dueling => for move in Move.all { <MoveButton move={move}/> }
-        :settled => <GoOn
-          label={if @game.season.hour == :night { "Hatch the eggs" } else { "Next contest" }}
-        />
+        :settled => {
+          <GoOn
+            label={if @game.season.hour == :night { "Hatch the eggs" } else { "Next contest" }}
+          />
+          if not @game.challengeable().is_empty() { <ChallengeButton/> }
+        }
         :hatching => <GoOn
           label={
             if @game.season.number == season_count { "See your legacy" } else { "Next season" }
@@ -45,6 +49,9 @@ pub view Controls() {
         </button>
       }
     </div>
+    if not @game.is_season_over() {
+      <small id="challenge" class="muted">{words.challenge_status(@game)}</small>
+    }
   </div>
 }
 
@@ -67,6 +74,7 @@ view GoOn(label: Str) {
   <button
     class="primary"
     disabled={play.is_busy}
+    aria-describedby={if play.current.is_season_over() { none } else { "challenge" }}
     autofocus={not play.is_busy}
     on.click={play.take_step(:go_on)}
   >

@@ -39,6 +39,31 @@ pub view Help(on.close) {
         </p>
       </div>
       <div>
+        <h3>"Count the cards"</h3>
+        <p>
+          "Choose a bar in the standings, or a name in the results, to read that animal's "
+          <b>"record"</b>
+          " of this season's contests. A card is shown if horns met, or if you were in that contest."
+        </p>
+        <p>
+          "The pair of each shown card is "
+          <b>"crossed off,"</b>
+          " since it can't come again this season. "
+          "A pair that's left may have been played unseen. In the night's contest, you can see only your own record."
+        </p>
+      </div>
+      <div>
+        <h3>"Pick your fight"</h3>
+        <p>
+          "Once a season, after the dawn, morning or afternoon contest, you may " <b>"challenge"</b>
+          " any animal that's ahead of you. Look for a leader whose strong cards are gone."
+        </p>
+        <p>
+          "It changes places with the rival that you'd have drawn, and all keep the cards that they were dealt. "
+          "An unused challenge isn't carried over."
+        </p>
+      </div>
+      <div>
         <h3>"Read the frill"</h3>
         for kind in Style.all { <p><StyleName kind={kind}/>" {lore.portrait(kind)}"</p> }
       </div>

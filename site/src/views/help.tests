@@ -29,3 +29,10 @@ test "a key makes no move while the rules are open" {
   tab.click("Back to the herd")
   expect headline(tab) == "You go first."
 }
+
+test "the rules explain the records and the challenge" {
+  tab = open_game(5)
+  tab.click("How to play")
+  expect tab.has_text(css("dialog"), "A card is shown if horns met, or if you were in that contest")
+  expect tab.has_text(css("dialog"), "you may challenge any animal that's ahead of you")
+}

@@ -34,7 +34,7 @@ Entry is fields.Fields
 fn entry_for(line: Line, name: Str, among: Herd) -> Entry {
   opponent = among.animals[line.opponent].name
   Entry {
-    hour: words.capitalized(line.hour.name),
+    hour: words.capitalized(line.hour.name) + (if line.is_challenge { " (challenge)" } else { "" }),
     opponent,
     moves: words.story(line, name, opponent),
     energy: words.outcome(line.gain),
@@ -42,12 +42,24 @@ fn entry_for(line: Line, name: Str, among: Herd) -> Entry {
   }
 }
 
+pub view RecordLink(seat: Seat, name: Str, ...button) {
+  <button
+    class="link opens-record"
+    aria-label="{words.possessive(name)} record"
+    aria-haspopup="dialog"
+    on.click={open(seat)}
+    ...
+  >
+    {name}
+  </button>
+}
+
 pub view RecordSheet() {
   if @opened is some(seat) and @shown is some(record) {
     animal = @herd.animals[seat]
     title = "{words.possessive(animal.name)} record"
     <dialog.Dialog id="record" class="record" aria-label={title} on.close={@opened = none}>
-      <header>
+      <header class="dialog-top">
         <h2 tabindex="-1" autofocus>
           {title}
           if seat != you { " " <StyleName kind={animal.habits.style()}/> }

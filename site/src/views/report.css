@@ -3,7 +3,6 @@
 #results :global(:is(td, th)) { height: 2rem; padding-block: 0; padding-inline: 0.4rem }
 #results :global(tr) { --row-background: var(--panel) }
 #results :global(tr:has(.your-row)) { --row-background: #54401c; font-weight: 700 }
-.row-link { text-decoration: underline dotted var(--muted-foreground); text-underline-offset: 0.25em }
 
 .banner {
   position: absolute;

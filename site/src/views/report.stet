@@ -6,8 +6,7 @@ import ../play
 import ../rules/game { Game }
 import ../rules/habits { Style }
 import ../rules/herd { Seat, litter_at, standings, you }
-import ../words
-import ./record_sheet
+import ./record_sheet { RecordLink }
 import ./rival { StyleName }
 
 data Placing { place: Int, name: Text, style: Text, energy: Int, calves: Int, seat: Seat }
@@ -47,15 +46,12 @@ pub view Results() {
     <data_table.Table table={@table} label="The season's results" cards={false} class="placings">
       view cell(row, field) {
         if field == "name" {
-          <button
-            class="link row-link"
+          <RecordLink
+            seat={row.seat}
+            name={row.name}
+            class="row-link"
             class.your-row={row.seat == you}
-            aria-label="{words.possessive(row.name)} record"
-            aria-haspopup="dialog"
-            on.click={record_sheet.open(row.seat)}
-          >
-            {row.name}
-          </button>
+          />
         } else if field == "style" and Style.from_name(row.style) is some(kind) {
           <StyleName kind={kind}/>
         } else {

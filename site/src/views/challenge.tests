@@ -1,0 +1,192 @@
+import json
+import test_tabs { BrowserTab, css, open_tab, role, wait }
+import ../rules/game { Step }
+import ../rules/habits { Style }
+import ../rules/journal { Journal }
+import ../rules/players { after_payout, play_on, seat_of }
+import ../rules/season { Hour }
+import ../visits {
+  choose, crossed_off, headline, open_game, open_on_phone, open_record, record_lines,
+}
+
+with test_tabs
+
+const unspent = "You still have this season's challenge."
+const spent = "You've spent this season's challenge."
+
+fn status(tab: BrowserTab) -> Text { tab.texts(css("#challenge")).join("") }
+fn listed(tab: BrowserTab) -> List<Text> { tab.texts(css("#leaders .opens-record")) }
+fn open_after(hour: Hour) -> BrowserTab { open_game(0, steps: after_payout(0, hour).1) }
+
+fn challenge(tab: BrowserTab, name: Str) {
+  tab.click("Challenge…")
+
+  // A press that came at once might be ignored as half of a double click.
+  wait(1s)
+  choose(tab, "Challenge {name}")
+}
+
+test "the list has those ahead of you, and you can read their records and back out" {
+  set_time_limit(120s)
+  tab = open_after(:dawn)
+  expect tab.texts(css("#you .energy")) == ["15 energy"] and status(tab) == unspent
+  expect tab.is_visible("Burdock: 15 energy")
+  tab.click("Challenge…")
+  expect listed(tab).join(" ") == "Teasel Fennel Onyx Laurel Clay Moss Sedge Ember Yew Cairn Gorse"
+  tab.click("Gorse's record")
+  expect record_lines(tab).size == 1
+  tab.press("escape")
+  expect tab.count(css("#record")) == 0 and tab.is_focused("Gorse's record")
+  tab.click("Not now")
+  choose(tab, "Next contest")
+  expect status(tab) == unspent and not tab.is_visible("Challenge…")
+  choose(tab, "Yield")
+  expect tab.texts(css("#you .energy")) == ["17 energy"]
+  tab.click("Challenge…")
+  row = "#leaders tr:has([aria-label='Challenge Gorse'])"
+  expect tab.texts(css("{row} td"))[..3] == ["Gorse", "Stubborn", "31"]
+  expect crossed_off(tab, row) == ["7–8", "9–10"]
+}
+
+fn expect_same_after_reload(tab: BrowserTab) {
+  open_record(tab, "You")
+  before = (tab.texts(css("header, .contest")), record_lines(tab))
+  tab.reload()
+  open_record(tab, "You")
+  expect (tab.texts(css("header, .contest")), record_lines(tab)) == before
+  tab.click("Close")
+  expect status(tab) == spent
+}
+
+fn last_line(tab: BrowserTab, name: Str) -> Text {
+  open_record(tab, name)
+  lines = record_lines(tab)
+  tab.click("Close")
+  lines[lines.size - 1]
+}
+
+test "a challenge of Gorse, from the second edition's save, is played, recorded and saved" {
+  set_time_limit(120s)
+  tab = visits.open_save(
+    `{"edition":2,"seed":0,"steps":[{"play":"charge"},"go_on",{"play":"yield"}]}`
+  )
+  challenge(tab, "Gorse")
+  expect headline(tab) == "You go first." and tab.texts(css("#rival strong")) == ["Gorse"]
+  expect crossed_off(tab, "#rival") == ["7–8", "9–10"]
+  expect_same_after_reload(tab)
+  choose(tab, "Charge")
+  expect headline(tab) == "Your 7 beats Gorse's 4!" and tab.is_visible("You're 1st of 36")
+  expect tab.texts(css(".energy")) == ["34 energy", "22 energy"]
+  expect_same_after_reload(tab)
+  clash = "You charged, Gorse locked horns"
+  expect last_line(tab, "You") == "Afternoon (challenge) | Gorse | {clash} | won 14 | 7"
+  expect last_line(tab, "Gorse") == "Afternoon (challenge) | You | {clash} | lost 12 | 4"
+  scare = "Sedge charged, Mica yielded"
+  expect last_line(tab, "Sedge") == "Afternoon | Mica | {scare} | won 3 | not shown"
+  expect last_line(tab, "Mica") == "Afternoon | Sedge | {scare} | lost 1 | not shown"
+  expect tab.is_visible("Sedge: 32 energy") and tab.is_visible("Mica: 19 energy")
+}
+
+// The game at its first hatching, after a challenge.
+fn open_hatching(hour: Hour, name: Str) -> BrowserTab {
+  (before, steps) = after_payout(0, hour)
+  step = Step.challenge(seat_of(before, name))
+  var game = before
+  expect game.step(step)
+  game.catch_up()
+  rest = play_on(game, Style.proud.founder, it => it.phase == :hatching).1
+  open_game(0, steps: steps + [step] + rest)
+}
+
+test "the season that challenged Gorse ends in 4th place" {
+  tab = open_hatching(:morning, "Gorse")
+  expect tab.texts(css("tr:has(.your-row) td")) == ["4", "You", "Proud", "42", "3"]
+}
+
+test "a challenge of the rival that you'd have drawn is spent, until the next season" {
+  set_time_limit(120s)
+  tab = open_after(:dawn)
+  challenge(tab, "Cairn")
+  choose(tab, "Yield")
+  expect status(tab) == spent and tab.texts(css(".buttons button")) == ["Next contest"]
+  ended = open_hatching(:dawn, "Cairn")
+  expect ended.texts(css("tr:has(.your-row) td")) == ["15", "You", "Proud", "31", "1"]
+  choose(ended, "Next season")
+  open_record(ended, "You")
+  expect status(ended) == unspent and record_lines(ended) == []
+}
+
+test "a challenge is offered after the afternoon's payout, and no later" {
+  hour = each(Hour.afternoon, Hour.dusk, Hour.night)
+  tab = open_after(hour)
+  expect tab.is_visible("Challenge…") == (hour == :afternoon)
+  expect status(tab)
+    == if hour == :afternoon { unspent } else { "It's too late to use this season's challenge." }
+}
+
+test "when you're first there's nobody to challenge, even if others have as much" {
+  set_time_limit(120s)
+  tab = open_game(6, steps: after_payout(6, :dawn).1)
+  expect tab.name_of(css("#place-0")) == "You: 26 energy"
+  expect tab.name_of(css("#place-1")).ends_with(": 26 energy")
+  expect status(tab).ends_with("nobody to challenge.") and not tab.is_visible("Challenge…")
+  later = open_game(6, steps: after_payout(6, :morning).1)
+  expect later.is_visible("You're 17th of 36")
+  later.click("Challenge…")
+  expect listed(later).size == 16
+}
+
+test "the keys alone can make a challenge, and play no move while the list is open" {
+  tab = open_after(:dawn)
+  expect tab.is_focused("Next contest")
+  for key in ["tab", "enter", "n", "tab", "tab", "tab", "tab"] { tab.press(key) }
+  expect tab.is_focused("Challenge Teasel")
+  tab.press("enter")
+  expect tab.texts(css("#rival strong")) == ["Teasel"] and tab.count(css("dialog")) == 0
+}
+
+test "from last place, a finger can reach all 35 on a small phone" {
+  set_time_limit(120s)
+  found = players.find_game(it => it.challengeable().size == 35)
+  tab = open_on_phone(found.seed, found.steps, width: 320, height: 640)
+  tab.tap("Challenge…")
+  names = listed(tab)
+  expect names.size == 35 and not tab.overflows_horizontally(css("#leaders .rows"))
+  expect tab.bounding_boxes(css("#leaders button")).all(it => min(it.width, it.height) >= 44.0)
+  tab.tap("Challenge {names[34]}")
+  expect tab.texts(css("#rival strong")) == [names[34]]
+}
+
+test "a double click that opens the list doesn't choose from it" {
+  set_time_limit(120s)
+  tab = open_after(:morning)
+
+  // At one of these heights, a row's button comes up under the pointer.
+  for height in [700, 740, 780, 820] {
+    tab.resize(390, height)
+    tab.double_click("Challenge…")
+    expect status(tab) == unspent
+    if tab.is_visible(css("#record")) { tab.click("Close") }
+    tab.click("Not now")
+  }
+}
+
+test "the list closes when another tab takes the challenge" {
+  set_time_limit(120s)
+  tab = open_after(:dawn)
+  tab.click("Challenge…")
+  other = open_tab("/")
+  other.set_frame_rate(4)
+  challenge(other, "Gorse")
+  expect tab.count(css("dialog")) == 0 and status(tab) == spent
+  expect tab.texts(css(".plate")) == other.texts(css(".plate"))
+}
+
+test "a challenge in a tab that's behind only brings it up to date" {
+  tab = open_after(:dawn)
+  newest = json.encode(Journal(0, steps: after_payout(0, :morning).1))
+  tab.store(:local, "game", newest, is_heard: false)
+  challenge(tab, "Gorse")
+  expect tab.stored(:local, "game") == newest
+  expect tab.is_visible("Contest 2 of 5") and status(tab) == unspent
+}
