@@ -1,11 +1,12 @@
 // The results of a season that has just ended.
+import browser
 import fields
 import extra/data_table
 import ../lore
 import ../play
 import ../rules/game { Game }
 import ../rules/habits { Style }
-import ../rules/herd { Seat, litter_at, standings, you }
+import ../rules/herd { Seat, herd_size, litter_at, standings, you }
 import ./record_sheet { RecordLink }
 import ./rival { StyleName }
 
@@ -31,6 +32,16 @@ fn placings(game: Game) -> List<Placing> {
   rows
 }
 
+// Only the list scrolls, so that on a phone the nests stay on the screen.
+fn scroll_to_place(place: Int) {
+  list = document.get_element_by_id("placings") else return
+
+  // The heading is as high as a row.
+  row_height = F64(list.scroll_height) / F64(herd_size + 1)
+  is_in_view = F64(place + 2) * row_height <= F64(list.client_height)
+  list.scroll_top = if is_in_view { 0.0 } else { F64(place - 2) * row_height }
+}
+
 pub view Results() {
   live rows = placings(play.current)
   live columns = [
@@ -42,8 +53,21 @@ pub view Results() {
   ]
   live table = data_table.table(@rows, row => row.name, @columns, is_paged: false)
 
+  task show_your_row {
+    restart on @rows
+
+    await next_draw()
+    scroll_to_place(play.current.your_place())
+  }
+
   <section class="panel" id="results">
-    <data_table.Table table={@table} label="The season's results" cards={false} class="placings">
+    <data_table.Table
+      table={@table}
+      label="The season's results"
+      cards={false}
+      id="placings"
+      class="placings"
+    >
       view cell(row, field) {
         if field == "name" {
           <RecordLink

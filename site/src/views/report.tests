@@ -1,5 +1,5 @@
-import test_tabs { css }
-import ../rules/players { play_until }
+import test_tabs { BrowserTab, css, wait }
+import ../rules/players { after_payout, play_until }
 import ../visits { choose, headline, open_game }
 
 with test_tabs
@@ -52,4 +52,35 @@ test "a season played as the stubborn founder marks the player as stubborn" {
   expect headline(tab) == "You came 9th, and have 2 calves."
   expect tab.has_text(css(".controls"), "Your moves mark you as one of the stubborn")
   expect game.youngest().animals[you].habits == Style.stubborn.founder
+}
+
+fn is_your_row_in_view(tab: BrowserTab) -> Bool {
+  row = tab.bounding_box(css("tr:has(.your-row)"))
+  (list, heading) =
+    (tab.bounding_box(css("#results")), tab.bounding_box(css("#results th:first-child")))
+  row.y >= heading.y + heading.height - 1.0 and row.y + row.height <= list.y + list.height + 1.0
+}
+
+test "your row of the results is in view, at the hatching and after a reload, and the page stays put" {
+  set_time_limit(120s)
+  (seed, place) = each((2, "34"), (0, "15"))
+  (width, height) = each((1280, 800), (390, 640))
+  tab = open_game(seed, steps: after_payout(seed, :night).1)
+  tab.resize(width, height)
+  choose(tab, "Hatch the eggs")
+  expect tab.texts(css("tr:has(.your-row) td"))[0] == place
+  expect is_your_row_in_view(tab) and tab.bounding_box(css("h1")).y >= 0.0
+  tab.reload()
+  wait(1s)
+  expect is_your_row_in_view(tab) and tab.bounding_box(css("h1")).y >= 0.0
+}
+
+test "a finger can open a record from anywhere in its row, and your row is in view for it too" {
+  set_time_limit(120s)
+  seed = each(0..5)
+  tab = visits.open_on_phone(seed, after_payout(seed, :night).1 + [:go_on])
+  wait(1s)
+  expect is_your_row_in_view(tab) and tab.bounding_box(css("tr:has(.your-row)")).height >= 44.0
+  tab.tap(css("tr:has(.your-row)"))
+  expect tab.texts(css("#record h2")) == ["Your record"]
 }
