@@ -51,3 +51,8 @@ button.primary { background: var(--amber); color: #2b1d16 }
 @media (max-width: 56rem) {
   main { grid-template-columns: minmax(0, 1fr); padding: 0.5rem }
 }
+
+/* A phone that's held sideways. The masthead, the picture and the controls shrink to fit it too. */
+@media (max-height: 32rem) and (orientation: landscape) {
+  main { grid-template-columns: minmax(0, 1fr); gap: 0.4rem; padding: 0.25rem 0.5rem 0.5rem }
+}

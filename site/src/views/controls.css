@@ -18,3 +18,12 @@ button { height: 3.5rem; font-size: 1.05rem; font-weight: 700 }
   .move { flex-basis: 30% }
   .yield, .lock_horns { flex-basis: 45% }
 }
+
+@media (max-height: 32rem) and (orientation: landscape) {
+  .controls { gap: 0.2rem; padding: 0.3rem 0.5rem }
+  p { min-height: 2.5rem; font-size: 0.8rem; line-height: 1.3 }
+  p strong { font-size: 1.05rem }
+  button { height: 2.9rem; font-size: 0.95rem }
+  .move { flex-basis: 0; padding-inline: 0 }
+  #challenge { font-size: 0.75rem; line-height: 1.3 }
+}

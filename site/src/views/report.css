@@ -17,6 +17,7 @@
   font-size: clamp(0.7rem, 1.8cqw, 1rem);
   text-align: center;
 }
+@media (max-height: 32rem) and (orientation: landscape) { .banner { top: 2%; padding-block: 0.3em; font-size: 0.75rem } }
 h2 { margin: 0; color: var(--amber); font: 700 1.6em / 1.25 var(--font-heading) }
 p { margin: 0; color: var(--ivory); font-size: 1em }
 
