@@ -72,7 +72,7 @@ fn draw(pen: Pen, size: (F64, F64), scene: Scene, sky: Light, time: F64, clock: 
   valley.draw_backdrop(pen, sky, scene.weather, clock)
   match scene.subject {
     :duel(seen) => duel.draw(pen, seen, scene.weather.ferns, sky.tint, time, clock)
-    :hatching(seen) => nursery.draw(pen, seen, sky.tint, time, clock)
+    :hatching(seen) => nursery.draw(pen, seen, zoom, sky.tint, time, clock)
   }
 
   valley.draw_foreground(pen, sky, scene.weather, clock)

@@ -11,6 +11,14 @@ import ./triceratops
 const egg_width = 58.0
 const nest_gap = 44.0
 
+// In a picture that's scaled down further than this, as on a phone, the names are too small to read.
+// Larger ones would overlap, so just the player's is kept, and it's this many pixels high.
+const least_zoom_for_names = 0.75
+const lone_name_pixels = 14.0
+
+const name_size = 16.0
+const tag_height = 23.0
+
 // A row holds the nests from place `first` up to place `end`.
 data Row { first: Int, end: Int, y: F64, size: F64 }
 
@@ -20,20 +28,37 @@ const rows = [
   Row { first: 0, end: 3, y: -46.0, size: 1.0 },
 ]
 
-pub fn draw(pen: Pen, hatching: Hatching, light: Color, time: F64, clock: F64) {
+// `zoom` is how many of the screen's pixels go to one of the valley's units.
+pub fn draw(pen: Pen, hatching: Hatching, zoom: F64, light: Color, time: F64, clock: F64) {
+  var your_nest: (F64, F64)? = none
   for row in rows {
     parents = hatching.order[row.first..row.end]
     clutches = parents.map(seat => hatching.calves.animals.filter(calf => calf.parent == seat))
     var left = -clutches.sum(clutch => nest_width(clutch)) / 2.0
     for i, clutch in clutches {
-      at(pen, (left + nest_width(clutch) / 2.0) * row.size, row.y, 0.0, () => {
+      x = (left + nest_width(clutch) / 2.0) * row.size
+      at(pen, x, row.y, 0.0, () => {
         pen.scale(row.size, row.size)
         draw_nest(pen, clutch, light, time - 0.08 * F64(row.first + i), clock + F64(i))
-        draw_name(pen, hatching.parents.animals[parents[i]].name, parents[i] == you)
       })
+
+      if zoom >= least_zoom_for_names {
+        name = hatching.parents.animals[parents[i]].name
+        draw_name(pen, (x, row.y + 19.0 * row.size), row.size, name, parents[i] == you)
+      } else if parents[i] == you {
+        your_nest = (x, row.y)
+      }
 
       left += nest_width(clutch)
     }
+  }
+
+  // This comes last, so that the nests in front don't cover it. It hangs below the nest, as far as
+  // the picture's edge allows.
+  if your_nest is some((x, y)) {
+    size = lone_name_pixels / name_size / zoom
+    drop = size * tag_height / 2.0
+    draw_name(pen, (x, min(y + drop + 5.0, -drop)), size, "You", true)
   }
 }
 
@@ -72,11 +97,14 @@ fn draw_egg(pen: Pen, calf: Animal, light: Color, age: F64) {
   line(pen, "M-12 -13 h.1 M3 -7 h.1 M13 -15 h.1", hex(0xc9a574), 4.5)
 }
 
-fn draw_name(pen: Pen, name: Str, is_yours: Bool) {
-  pen.font = "700 16px system-ui, sans-serif"
-  pen.text_align = :center
-  half = pen.measure_text(name).width / 2.0
-  line(pen, "M{-half} 19 H{half}", if is_yours { hex(0xffc95e) } else { ink }, 23.0)
-  pen.fill_style = (if is_yours { ink } else { ivory }).css()
-  pen.fill_text(name, 0, 24.5)
+fn draw_name(pen: Pen, middle: (F64, F64), size: F64, name: Str, is_yours: Bool) {
+  at(pen, middle.0, middle.1, 0.0, () => {
+    pen.scale(size, size)
+    pen.font = "700 {name_size}px system-ui, sans-serif"
+    pen.text_align = :center
+    half = pen.measure_text(name).width / 2.0
+    line(pen, "M{-half} 0 H{half}", if is_yours { hex(0xffc95e) } else { ink }, tag_height)
+    pen.fill_style = (if is_yours { ink } else { ivory }).css()
+    pen.fill_text(name, 0, 5.5)
+  })
 }

@@ -1,4 +1,4 @@
-.controls { display: grid; gap: 0.5rem; padding: 0.7rem 1rem; text-align: center }
+.controls { display: grid; gap: 0.5rem; padding: 0.7rem 1rem 1rem; text-align: center }
 p { display: grid; align-content: start; min-height: 3.2rem; margin: 0; color: var(--muted-foreground) }
 p strong { color: var(--foreground); font: 700 1.3rem / 1.35 var(--font-heading) }
 

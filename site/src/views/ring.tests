@@ -1,6 +1,6 @@
 import test_tabs { BrowserTab, css, wait }
 import ../art/coat
-import ../art/color { Color, hex }
+import ../art/color { Color, hex, ink }
 import ../art/valley { light_at }
 import ../rules/game { Game }
 import ../rules/habits { Style }
@@ -48,4 +48,17 @@ test "the nests in front hold the calves of the first three places" {
     egg = -392.0 + 58.0 * F64(i) + 44.0 * nest
     expect shows(tab, egg - 5.0, -83.0, coat.of(calf).hide)
   }
+}
+
+// With seed 0 the player has the last nest of the back row, and Ginkgo the first in front.
+test "a phone shows just your nest's name, large enough to read, and a wide screen shows them all" {
+  (width, is_phone) = each((390, true), (1280, false))
+  tab = open_game(0, steps: players.after_payout(0, :night).1 + [:go_on])
+  tab.resize(width, 1000)
+  tab.set_reduced_motion(true)
+  wait(500ms)
+  expect shows(tab, -276.0, -37.0, ink) == not is_phone
+
+  // These are 8 pixels above and below the middle of your name on the phone.
+  expect [-235.0, -197.0].all(y => shows(tab, 233.0, y, hex(0xffc95e))) == is_phone
 }
