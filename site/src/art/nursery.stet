@@ -11,8 +11,8 @@ import ./triceratops
 const egg_width = 58.0
 const nest_gap = 44.0
 
-// In a picture that's scaled down further than this, as on a phone, the names are too small to read.
-// Larger ones would overlap, so just the player's is kept, and it's this many pixels high.
+// In a picture that's scaled down further than this, as on a phone, the names are too small to
+// read. Larger ones would overlap, so just the player's is kept, and it's this many pixels high.
 const least_zoom_for_names = 0.75
 const lone_name_pixels = 14.0
 

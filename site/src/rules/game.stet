@@ -178,6 +178,11 @@ pub fn Game.step(edit self, step: Step) -> Bool {
       and @season.round.rival_seat() == seat
   }
 
+  // With a challenge or without, the round comes from the same draw, and the rest is left alone.
+  claim if result and old @phase == :settled and old @season.hour != :night {
+    @season.round.is_drawn(old @rng, @rng) and @generations == old @generations
+  }
+
   if step is :play(move) { return @season.play(move) }
   if step is :challenge(seat) {
     if not @challengeable().has(seat) { return false }

@@ -52,7 +52,6 @@ pub fn Record.of(game: Game, seat: Seat) -> Record? {
 }
 
 pub fn Record.of_rival(game: Game) -> Record? {
-  claim result == Record.of(game, game.season.round.rival_seat())
   claim (result is none) == (game.season.hour == :night and game.phase == :dueling)
 
   Record.of(game, game.season.round.rival_seat())
@@ -97,4 +96,77 @@ spec fn Line.is_true_of(self, round: Round, seat: Seat, ferns: u8) -> Bool {
       and @is_challenge == (round.is_challenge and (seat == you or @opponent == you))
       and @card == if is_shown { some(bout.contest.fighter(@side).card) } else { none }
   }
+}
+
+// Whoever counts cards by a record is never misled. Each card in it is the one that the animal was
+// dealt, and no pair is crossed off while its card has yet to be played, unless the player holds
+// it.
+pub proof fn never_misleads(game: Game, seat: Seat, record: Record, index: Int, card: Card) {
+  require Record.of(game, seat) == record
+  require 0 <= index < 5 and game.season.card_of(seat, index) == card
+  claim if record.lines.get(index) is some(line) { line.card is none or line.card == card }
+  claim if index >= record.lines.size and not (seat == you and index == Int(game.season.hour)) {
+    not record.pairs[(card - 1) / 2].is_crossed_off
+  }
+
+  prove every i, line in record.lines {
+    line.card is none or line.card == game.season.card_of(seat, i)
+  } by {
+    season.plays_what_was_dealt(game.season, i)
+  }
+
+  season.plays_what_was_dealt(game.season, Int(game.season.hour))
+  prove game.season.card_of(you, Int(game.season.hour)) == game.your_card()
+  prove every i in 0..index {
+    game.season.card_of(seat, i) is some(past) and (past - 1) / 2 != (card - 1) / 2
+  } by {
+    season.deals_each_pair_once(game.season, seat, i, index)
+  }
+}
+
+// Two seasons that looked alike make the same records, whatever the cards that weren't shown, and
+// whatever is going on in a round that hasn't been paid out.
+pub proof fn keeps_secrets(one: Game, other: Game, seat: Seat) {
+  spec (here, there) = (paid_out(one), paid_out(other))
+
+  require one.season.number == other.season.number and one.season.hour == other.season.hour
+  require one.phase == other.phase and one.your_card() == other.your_card()
+  require every i, round in here { looks_like(round, there[i]) }
+
+  claim Record.of(one, seat) == Record.of(other, seat)
+
+  if Record.of(one, seat) is some(first) and Record.of(other, seat) is some(second) {
+    prove every i, line in first.lines { line == second.lines[i] } by {
+      alike_lines(here[i], there[i], seat, one.season.weather().ferns, line, second.lines[i])
+    }
+
+    prove first.lines == second.lines
+    prove first.pairs == second.pairs
+  }
+}
+
+proof fn alike_lines(one: Round, other: Round, seat: Seat, ferns: u8, first: Line, second: Line) {
+  require looks_like(one, other) and first.hour == second.hour
+  require first.is_true_of(one, seat, ferns) and second.is_true_of(other, seat, ferns)
+  claim first == second
+}
+
+spec fn looks_like(one: Round, other: Round) -> Bool {
+  one.is_challenge == other.is_challenge
+    and one.others.size == other.others.size
+    and went_alike(one.yours, other.yours, true)
+    and every i, bout in one.others {
+      went_alike(bout, other.others[i], bout.contest.moves.last() == :lock_horns)
+    }
+}
+
+spec fn went_alike(one: Bout, other: Bout, are_cards_shown: Bool) -> Bool {
+  one.contest.moves == other.contest.moves
+    and one.contest.ending == other.contest.ending
+    and every side: Side {
+      (here, there) = (one.contest.fighter(side), other.contest.fighter(side))
+      one.seat(side) == other.seat(side)
+        and here.stake == there.stake
+        and if are_cards_shown { here.card == there.card }
+    }
 }

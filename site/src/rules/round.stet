@@ -75,6 +75,45 @@ spec fn Bout.follows_habits(self, herd: Herd) -> Bool {
   }
 }
 
+// Whether this round was drawn by a generator that went from `before` to `after`, with the player's
+// rival then put in place.
+pub spec fn Round.is_drawn(self, before: Rng, after: Rng) -> Bool {
+  (line, left) = draw(@your_side(), before)
+  drawn_rival = line[Int(@your_side().other())]
+  after == left
+    and (@is_challenge or @rival_seat() == drawn_rival)
+    and @bouts().size == herd_size / 2
+    and every i, bout in @bouts() {
+      every side: Side {
+        bout.seat(side) == swapped(line[2 * i + Int(side)], drawn_rival, @rival_seat())
+      }
+    }
+}
+
+spec fn draw(your_side: Side, before: Rng) -> (List<Seat>, Rng) {
+  var rng = before
+  line = line_up(your_side, edit rng)
+  (line, rng)
+}
+
+spec fn swapped(seat: Seat, one: Seat, other: Seat) -> Seat {
+  if seat == one { other } else if seat == other { one } else { seat }
+}
+
+// Beside the round that there would have been, a challenge puts the two rivals in each other's
+// places and nobody else, and leaves the same luck to come.
+pub proof fn challenge_moves_only_two(plain: Round, chosen: Round, before: Rng, after: (Rng, Rng)) {
+  require not plain.is_challenge and plain.your_side() == chosen.your_side()
+  require plain.is_drawn(before, after.0) and chosen.is_drawn(before, after.1)
+  claim after.0 == after.1
+  claim every i, bout in plain.bouts() {
+    every side: Side {
+      chosen.bouts()[i].seat(side)
+        == swapped(bout.seat(side), plain.rival_seat(), chosen.rival_seat())
+    }
+  }
+}
+
 // `energy` and `cards` have an entry for each seat.
 pub fn Round.deal(
   herd: Herd,
@@ -86,7 +125,7 @@ pub fn Round.deal(
 ) -> Round {
   require energy.size == herd_size and cards.size == herd_size
   proved require challenged != you
-  claim result.is_challenge == (challenged is not none)
+  claim result.is_drawn(old rng, rng) and result.is_challenge == (challenged is not none)
   claim if challenged is some(seat) { result.rival_seat() == seat }
   claim result.energy == energy
   claim result.is_dealt(cards)

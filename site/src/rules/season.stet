@@ -75,6 +75,23 @@ internal fn Season.new(number: Int, herd: Herd, edit rng: Rng) -> Season {
 // The card that an animal was dealt for the round with this index.
 pub spec fn Season.card_of(self, seat: Seat, index: Int) -> Card? { @hands[seat].get(index) }
 
+pub proof fn deals_each_pair_once(season: Season, seat: Seat, one: Int, other: Int) {
+  require 0 <= one < other < 5
+  claim season.card_of(seat, one) is some(first)
+    and season.card_of(seat, other) is some(second)
+    and (first - 1) / 2 != (second - 1) / 2
+}
+
+// Each round so far was played with the cards that were dealt for it.
+pub proof fn plays_what_was_dealt(season: Season, index: Int) {
+  require 0 <= index <= Int(season.hour)
+  claim every bout in (season.earlier + [season.round])[index].bouts() {
+    every side: Side {
+      season.card_of(bout.seat(side), index) == bout.contest.fighter(side).card
+    }
+  }
+}
+
 pub spec fn Season.is_fresh(self) -> Bool {
   @hour == :dawn
     and @your_choices.is_empty()
@@ -141,7 +158,7 @@ internal fn Season.energy_after_round(self) -> List<Size> {
 internal fn Season.begin_next_round(edit self, edit rng: Rng, challenged: Seat? = none) {
   require @hour != :night
   proved require challenged is none or (challenged != you and @has_challenge())
-  claim @round.is_challenge == (challenged is not none)
+  claim @round.is_drawn(old rng, rng) and @round.is_challenge == (challenged is not none)
   claim if challenged is some(seat) { @round.rival_seat() == seat }
   proved require @round.yours.contest.is_over()
   claim Int(@hour) == Int(old @hour) + 1
