@@ -115,7 +115,6 @@ pub proof fn never_misleads(game: Game, seat: Seat, record: Record, index: Int, 
     season.plays_what_was_dealt(game.season, i)
   }
 
-  season.plays_what_was_dealt(game.season, Int(game.season.hour))
   prove game.season.card_of(you, Int(game.season.hour)) == game.your_card()
   prove every i in 0..index {
     game.season.card_of(seat, i) is some(past) and (past - 1) / 2 != (card - 1) / 2
@@ -139,9 +138,6 @@ pub proof fn keeps_secrets(one: Game, other: Game, seat: Seat) {
     prove every i, line in first.lines { line == second.lines[i] } by {
       alike_lines(here[i], there[i], seat, one.season.weather().ferns, line, second.lines[i])
     }
-
-    prove first.lines == second.lines
-    prove first.pairs == second.pairs
   }
 }
 
