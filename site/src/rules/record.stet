@@ -66,7 +66,8 @@ fn line_in(round: Round, hour: Hour, seat: Seat, ferns: u8) -> Line {
   claim result.hour == hour and result.is_true_of(round, seat, ferns)
 
   (bout, side) = round.place_of(seat)
-  is_shown = bout.has(you) or bout.contest.moves.last() == :lock_horns
+  is_yours = bout.opener == you or bout.answerer == you
+  is_shown = is_yours or bout.contest.moves.last() == :lock_horns
   Line {
     hour,
     opponent: bout.seat(side.other()),
@@ -74,7 +75,7 @@ fn line_in(round: Round, hour: Hour, seat: Seat, ferns: u8) -> Line {
     moves: bout.contest.moves,
     gain: bout.contest.gain(side, ferns),
     card: if is_shown { bout.contest.fighter(side).card } else { none },
-    is_challenge: round.is_challenge and bout.has(you),
+    is_challenge: round.is_challenge and is_yours,
   }
 }
 

@@ -51,7 +51,7 @@ spec fn has_everyone_once(bouts: [Bout]) -> Bool {
     }
 }
 
-internal fn Bout.has(self, seat: Int) -> Bool { @opener == seat or @answerer == seat }
+spec fn Bout.has(self, seat: Int) -> Bool { @opener == seat or @answerer == seat }
 
 pub spec fn Round.bouts(self) -> [Bout] { [@yours] + @others }
 
@@ -196,10 +196,11 @@ pub fn Round.your_side(self) -> Side {
 internal fn Round.place_of(self, seat: Seat) -> (Bout, Side) {
   claim @bouts().has(result.0) and result.0.seat(result.1) == seat
 
-  bout = if @yours.has(seat) {
+  bout = if @yours.opener == seat or @yours.answerer == seat {
     @yours
   } else {
-    @others.first_where(it => it.has(seat)) else panic("every animal has a contest")
+    @others.first_where(it => it.opener == seat or it.answerer == seat)
+      else panic("every animal has a contest")
   }
 
   (bout, if bout.opener == seat { :opener } else { :answerer })
