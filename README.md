@@ -46,7 +46,10 @@ It's written in Stet, whose pages are experimental. It has only been tried in Ch
   take the nearest founder's that's there, and a tie goes in the order bully, coward, proud, stubborn.
   With no founder there, you take the nearest to last season's.
 - **The family chart** has every animal that has lived. Point at one to trace its line, or Tab to the
-  chart and use the arrow keys. The bars of the standings can be read in the same two ways.
+  chart and use the arrow keys. The bars of the standings can be read in the same two ways, and a
+  click or Enter opens a bar's record.
+- **On a phone** the bars are wide enough for a finger, and have names. In a small picture, only your own
+  nest has its name. On any screen, the list of results scrolls to your row, and the page stays put.
 
 The game is saved in your browser after every step, and all its tabs play the same one. In a tab that
 has fallen behind, a move only brings it up to date. A game counts toward your best score once its last
@@ -65,8 +68,9 @@ make the same game of it. This is the third edition, which added the challenge.
   this, and saves the game as its own if you play on in it.
 - **A damaged save** gives way to a new game.
 
-When you change the rules, rules/editions.tests fails, and says how to start a new edition. Whatever
-else a new edition saves, it has to keep the number in `edition`, where older tabs look for it.
+When you change the rules, rules/editions.tests fails, and says how to start a new edition, and whether
+earlier saves can go on. Whatever else a new edition saves, it has to keep the number in `edition`,
+where older tabs look for it.
 
 ## The rules that it keeps
 
@@ -85,11 +89,15 @@ the markup, and play.stet paces and saves the game.
 | Habits are inherited | A calf is within one notch of its parent's habits, unless it's a throwback, which has all the habits of a founder. A calf is your kin just when its parent is. | How notches are counted, and how often a calf slips or is a throwback. |
 | Your calves copy the way you played | Each of your moves in the season is recorded, with its card. No habits would have made more of those moves than the ones that you pass on, and of those that make as many, you get the ones that come first by the rule above. If you played just as one founder would and no other, you're known by its style, unless last season's habits would have made every move too. | That keeping to a style gets you known by it within two seasons, in 100 seeds' games. Which is taken of several that are equally near and are no founder's. |
 | Whatever wins this season is what you face in the next | A season's herd doesn't change. The next season's is bred from it by the rules above, from the energy after the night's contests. The game keeps each of those herds, and your real litter in each, and ends only after the twelfth season. | That a game gets to its end, adding up the score, and laying out the family chart. |
+| A record is true | It has a line for each of this season's contests that has been paid out, and no other. Each gives the real opponent, moves and gain, whether it was your challenge, and the card that was dealt, just when that was shown. A pair is crossed off just when its card was shown or you hold it, and so never while that card is still to come. | The words that the page makes of it, and that it shows the right animal's. |
+| A record keeps secrets | Two seasons whose paid-out contests looked alike, and in which you hold the same card, make the same records, whatever the cards that weren't shown and whatever is happening in the round under way. During the night's contest there's no record but yours. | That a record that's open then closes. |
+| You have one challenge a season | It's allowed just after the first three payouts, against an animal with more energy, while it's unspent. The list has just those animals, in the standings' order. No season has two, each starts with one, and it isn't among the moves that your habits are read from. | The list's other columns, and the words that say whether you still have it. |
+| A challenge changes only who meets whom | The round comes from the same draw, with the chosen animal and the drawn rival in each other's places, and nobody else moved. The hands, the energy going into the round and the random numbers to come are the same. The rules above hold of that round as of any other. | |
 | The rival's card is secret | `Game.rival_card` gives nothing until the contest is over, and gives the right card once it's paid out. | That the markup and the sounds give no other sign of it. |
 | At night the rival's style is hidden | During the night's contest, `Game.rival` and `Game.animal_in` name nobody, in any pair. At other times they name the right animal. | That the words and the standings show no name or color. |
 | At night the rival's energy is hidden | During the night's contest, `Game.rival_energy` gives nothing unless it's both below 12 and below yours. Otherwise it gives the right figure. The limit on stakes is never above 12. | That the plate and the notes follow it, and that no other words tell it. |
 | The picture has no tells | Until the payout, two contests with the same moves, stakes and outcome, in the same setting, make the same Scene, whatever the cards and the energies. At night they do whoever the rival is, and until the contest is over, whatever the other pairs did. | That the picture shows what it should, and that the pace of the moves tells nothing. |
-| A save knows its rules | Only a save of this edition is ever replayed. It's resumed with all its steps, an earlier one's with none, and a later one's not at all. | Reading the edition from saved text, the notices, and that a later save is never written over. That the rules don't change within an edition, by a fingerprint of 150 games and of every habit's moves. |
+| A save knows its rules | A save of this edition or the second is resumed with its seed and all its steps, the first's with no steps, and a later one's not at all. | Reading the edition from saved text, the notices, and that a later save is never written over. That the rules don't change within an edition, by a fingerprint of 150 games and of every habit's moves, and that games with no challenge still have the second's fingerprint. That a reload brings back the same game, challenges included. |
 
 The proofs are about calls that return, so they don't rule out a panic. Indexes, sums and each plain
 `require` are checked at run time.
@@ -98,7 +106,8 @@ The proofs are about calls that return, so they don't rule out a panic. Indexes,
 contest's seats, so it has to ask the Game. package.stet also stops the views from dealing cards or
 playing a copy of the game forward. The art can't use the Game or the page's state at all. It paints
 the main picture from a Scene (rules/scene.stet), so a mark anywhere in it that depends on a secret
-either doesn't compile or breaks the Scene's proof.
+either doesn't compile or breaks the Scene's proof. The season's earlier rounds are also closed to the
+page, which sees them only as Records (rules/record.stet).
 
 The views do have the Game, so there a new public function in rules/ could still give a secret away,
 and so could `==` on two values that hold one. secrets.tests compares the page's words in games that
@@ -109,14 +118,16 @@ who reads the browser's storage.
 **Other tests.** Nothing about the page itself is proved, nor its use of storage. Its tests read back
 the words, the figures and pixels of both canvases. They try reloads, two tabs, a tab that has fallen
 behind, a full disk, damaged saves and other editions', and compare what the keys read with what the
-pointer does. Many of those pin one seed's game, so they need new figures when the rules change.
-rules/referee.tests follows whole games of random moves, on generated seeds, and keeps its own books by
-the figures in this file. Others play whole games, to check that every style has its waves, and that
-reading your rival earns more than keeping to a founder's style. sound.tests checks which tones a
-contest asks for, but no test listens to them.
+pointer does. They check the labels that a screen reader is given and the sizes on a touch screen, but
+no real screen reader or phone has been tried. Many of those pin one seed's game, so they need new
+figures when the rules change. rules/referee.tests follows whole games of random moves and challenges,
+on generated seeds, and keeps its own books and records by the figures in this file. Others play whole
+games, to check that every style has its waves, and that reading your rival earns more than keeping to
+a founder's style. sound.tests checks which tones a contest asks for, but no test listens to them.
 
 ## Stet's parts
 
 The page uses the starter's look, icons, extra/data_table, and the dialog, tooltips, shortcuts and
-list_keys widgets. A rival's grid of usual moves isn't a data_table, since it's a picture of forty
-colored cards, with no records to sort or filter.
+list_keys widgets. The results, a record's lines and the list to challenge from are data_tables. A
+rival's grid of usual moves isn't a data_table, since it's a picture of forty colored cards, with no
+records to sort or filter.
