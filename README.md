@@ -10,6 +10,12 @@ played. Have as many calves as you can in twelve seasons.
 
 It's written in Stet, whose pages are experimental. It has only been tried in Chromium.
 
+## An open question
+
+**What should a challenger pay who can't afford the forfeit?** The forfeit is 5, but a stake can be all
+of an animal's energy, and nobody may leave a contest in debt. For now you pay what you have left after
+your stake, and your rival gains just that. So a challenger who stakes everything pays no forfeit.
+
 ## How to play
 
 - **A contest.** You and a rival each get a secret strength from 1 to 10, and stake 1 energy. Take
@@ -24,9 +30,10 @@ It's written in Stet, whose pages are experimental. It has only been tried in Ch
   That figure shows, and with the standings at dusk it may tell you who the rival is. The other pairs
   stand still until your contest is over, since their moves would hint at who isn't among them.
 - **A record** has a line for each of an animal's contests this season that has been paid out: the
-  hour, the opponent, the moves, the energy won or lost (with ferns, without grazing), and its own card
-  if that was shown. A card is shown if horns met, or if you were in that contest. The other pairs'
-  contests join the records when yours is paid out. Open one from the standings or the results.
+  hour, the opponent, the moves, the energy won or lost (with ferns and any forfeit, without grazing),
+  and its own card if that was shown. A card is shown if horns met, or if you were in that contest. The
+  other pairs' contests join the records when yours is paid out. Open one from the standings or the
+  results.
 - **The five pairs,** 1–2 to 9–10, are in each record, and under both cards in a contest. The pair of
   each shown card is crossed off, and so is that of the card that you're holding. Nothing is crossed
   off by guesswork. During the night's contest only your own record and pairs can be seen, and any
@@ -37,6 +44,11 @@ It's written in Stet, whose pages are experimental. It has only been tried in Ch
   other's opponent, and its turn to open or answer. The challenge is spent even if you'd have drawn that
   animal anyway, and an unused one isn't carried over. It isn't a move when your habits are read, and
   both your records mark the contest.
+- **The forfeit.** If you lose the contest that you challenged for, by yielding or when horns meet, you
+  pay your rival 5 energy on top of your stake, or all that you have left if that's less. It's owed even
+  if you'd have drawn that animal anyway, and nobody pays it if you win or draw. It's paid at the payout,
+  and has no part in the limit on stakes, a rival's moves or the reading of your habits. The list to
+  challenge from warns of it, the Yield button counts it, and the words at the payout say what it was.
 - **Calves** go to the 15 with the most energy, from five for the first to one for the fifteenth. A tie
   goes to the elder, and you're the eldest. The 35 calves replace everyone but you. A calf's habits may
   slip a notch from its parent's, and about one in ten is a throwback to a founder, so that a style can
@@ -56,13 +68,15 @@ has fallen behind, a move only brings it up to date. A game counts toward your b
 eggs have hatched.
 
 A save records the edition of the rules that it was played under, and is only replayed by rules that
-make the same game of it. This is the third edition, which added the challenge.
+make the same game of it. This is the fourth edition, which added the forfeit.
 
-- **The second edition's save** goes on where it was, with its records and no notice, since a game with
-  no challenge is the same in both. Your next step saves it as the third's.
-- **The first edition's save** gives way to a new herd, and the page says why until your first move,
-  or until you start over. The best score and the mute setting are kept. A save from before there were
-  editions counts as the first.
+- **A save of the second or third edition with no challenge in it** goes on where it was, with its
+  records and no notice, since such a game is the same in all three. Your next step saves it as the
+  fourth's.
+- **One of theirs with a challenge, or any of the first edition's,** gives way to a new herd, and the
+  page says why until your first move, or until you start over. That goes for a challenge in any season,
+  won or lost. The best score and the mute setting are kept. A save from before there were editions
+  counts as the first.
 - **A later edition's save** is left alone. The page shows a request to reload in place of the game,
   takes no steps and starts no new herd. A tab that's still running the first edition doesn't know
   this, and saves the game as its own if you play on in it.
