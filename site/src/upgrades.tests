@@ -65,9 +65,16 @@ test "two tabs that meet the first edition's save start the same new herd" {
 // The second edition wrote this, just after the morning's payout.
 const morning_save = `{"edition":2,"seed":0,"steps":[{"play":"charge"},"go_on",{"play":"yield"}]}`
 
-test "the second edition's save goes on where it was, with its records and no notice" {
+// The third wrote these, at the same point and then just after a challenge of Gorse.
+const third_save = `{"edition":3,"seed":0,"steps":[{"play":"charge"},"go_on",{"play":"yield"}]}`
+
+const challenge_save =
+  `{"edition":3,"seed":0,"steps":[{"play":"charge"},"go_on",{"play":"yield"},{"challenge":33}]}`
+
+test "a second or third edition's save with no challenge goes on, with its records and no notice" {
   set_time_limit(120s)
-  tab = open_save(morning_save)
+  saved = each(morning_save, third_save)
+  tab = open_save(saved)
   expect notices(tab) == [] and tab.texts(css("#you .energy")) == ["17 energy"]
   for name in ["You", "Gorse", "Holly"] {
     open_record(tab, name)
@@ -75,10 +82,25 @@ test "the second edition's save goes on where it was, with its records and no no
     tab.click("Close")
   }
 
-  expect tab.stored(:local, "game") == morning_save
+  expect tab.stored(:local, "game") == saved
   choose(tab, "Next contest")
   expect tab.stored(:local, "game")
-    == morning_save.replace(`"edition":2`, `"edition":3`).replace("]}", `,"go_on"]}`)
+    == morning_save.replace(`"edition":2`, `"edition":4`).replace("]}", `,"go_on"]}`)
+}
+
+test "the third edition's save with a challenge gives way to a new herd, and the best is kept" {
+  set_time_limit(120s)
+  tab = open_save(challenge_save)
+  tab.store(:local, "best", "20")
+  dealt = tab.texts(css(".plate"))
+  tab.reload()
+  expect notices(tab) == [new_rules] and tab.texts(css(".plate")) == dealt
+  expect tab.is_visible("Season 1 of 12") and headline(tab) == "You go first."
+  expect tab.texts(css("header dd")) == ["Spring", "Dawn", "2 energy", "0 (best 20)"]
+  choose(tab, "Yield")
+  tab.reload()
+  expect notices(tab) == [] and tab.texts(css("#you .energy")) == ["11 energy"]
+  expect tab.stored(:local, "best") == "20"
 }
 
 fn start_over(tab: BrowserTab) {

@@ -61,8 +61,8 @@ fn total_score(habits_for: fn(Game) -> Habits) -> Int {
   total
 }
 
-fn after_challenge(hour: Hour, name: Str) -> Game {
-  var game = after_payout(0, hour).0
+fn after_challenge(hour: Hour, name: Str, seed: Int = 0) -> Game {
+  var game = after_payout(seed, hour).0
   expect game.step(:challenge(seat_of(game, name)))
   game.catch_up()
   game
@@ -89,11 +89,64 @@ test "the challenged animal changes places with the rival that you drew" {
   expect ended.your_place() == 3 and ended.energy()[you] == 42 and ended.score() == 3
 }
 
-test "challenging the rival that you'd have drawn spends the challenge, and changes nothing else" {
+test "beating the rival that you'd have drawn spends the challenge, and changes nothing else" {
+  expect meeting(after_payout(3, :morning).0, "You") == ["Flint", "You"]
+  game = play_to(after_challenge(:dawn, "Flint", seed: 3), :settled)
+  expect not game.season.has_challenge() and game.challengeable() == []
+  expect play_to(game, :finished).generations == whole_game(3, Style.proud.founder).generations
+}
+
+// Your energy, and that of the animal with this name.
+fn energies(game: Game, name: Str) -> (Int, Int) {
+  (game.energy()[you], game.energy()[seat_of(game, name)])
+}
+
+test "losing to the rival that you'd have drawn spends the challenge, and costs the forfeit" {
   game = play_to(after_challenge(:dawn, "Cairn"), :settled)
   expect not game.season.has_challenge() and game.challengeable() == []
+  plain = after_payout(0, :morning).0
+  expect game.contest().moves == [:paw, :yield] and plain.contest() == game.contest()
+  expect energies(game, "Cairn") == (12, 28) and energies(plain, "Cairn") == (17, 23)
   ended = play_to(game, :hatching)
-  expect ended.your_place() == 14 and ended.energy()[you] == 31 and ended.score() == 1
+  expect ended.your_place() == 22 and ended.energy()[you] == 31 - 5 and ended.score() == 0
   expect play_to(ended, :dueling).season.has_challenge()
-  expect play_to(ended, :finished).generations == whole_game(0, Style.proud.founder).generations
+}
+
+test "the forfeit is paid at the payout, and no sooner" {
+  var game = after_challenge(:morning, "Gorse")
+  expect game.step(:play(:yield)) and energies(game, "Gorse") == (20, 34)
+  game.catch_up()
+  expect energies(game, "Gorse") == (14, 42) and game.your_place() == 28
+}
+
+test "a challenge that's lost when horns meet costs the forfeit too" {
+  game = play_to(after_challenge(:morning, "Sedge"), :settled)
+  expect game.contest().moves == [:charge, :lock_horns]
+  expect energies(game, "Sedge") == (3, 48) and game.your_place() == 34
+  ended = play_to(game, :hatching)
+  expect ended.your_place() == 33 and ended.energy()[you] == 11
+}
+
+test "a challenge that's drawn costs no forfeit" {
+  expect energies(play_to(after_challenge(:morning, "Birch"), :settled), "Birch") == (21, 23)
+}
+
+test "a challenger who can't afford the forfeit pays what's left, and the rival gains no more" {
+  broke = after_payout(14, :dawn).0
+  var losses = Set<Move>()
+  for seat in broke.challengeable() {
+    for move in [Move.yield, Move.lock_horns] {
+      var game = copy broke
+      expect game.step(:challenge(seat)) and game.energy()[you] == 3
+      theirs = game.energy()[seat]
+      game.catch_up()
+      if not game.step(:play(move)) or game.contest().winner() != :opener { continue }
+      game.catch_up()
+      expect game.energy()[you] == 0 and game.energy()[seat] == theirs + 3 + 2
+      expect game.step(:go_on) and game.energy()[you] == 3
+      losses.add(move)
+    }
+  }
+
+  expect losses.size == 2
 }

@@ -6,10 +6,13 @@ import ./game { Game, Step }
 
 // This goes up whenever the rules change so that saved steps lead to a different game, and
 // editions.tests fails until it does.
-pub const current_edition = 3
+pub const current_edition = 4
 
-// The editions since this one have only added steps, so its saves still lead to the same games.
+// The editions since this one differ only in challenges, so a save with none is the same game.
 pub const oldest_resumable_edition = 2
+
+// A lost challenge has cost a forfeit since this one.
+const forfeit_edition = 4
 
 pub const seed_count = 1_000_000_000
 
@@ -43,20 +46,28 @@ pub fn read(text: Str) -> Journal? {
   json.try_decode<Journal>(text)
 }
 
-pub fn Journal.is_outdated(self) -> Bool { @edition < oldest_resumable_edition }
+pub fn Journal.is_outdated(self) -> Bool {
+  @edition < oldest_resumable_edition
+    or (@edition < forfeit_edition and @steps.any(step => step is :challenge(_)))
+}
 
 // The game to go on with, or none if it's a later edition's. An outdated one gives way to a new
 // herd, whose seed follows from the old one, so that neither a reload nor another tab deals it
 // again.
 pub fn Journal.resumed(self) -> Journal? {
+  spec has_challenge = any step in @steps { step is :challenge(_) }
+  spec gives_way = @edition < 2 or (@edition is 2 | 3 and has_challenge)
   claim (result is none) == (@edition > current_edition)
   claim if @edition == current_edition { result == self }
   claim if result is some(next) { next.edition == current_edition }
-  claim if @edition == 2 {
+  claim if @edition is 2 | 3 and not has_challenge {
     result is some(next) and next.seed == @seed and next.steps == @steps
   }
 
-  claim if result is some(next) and @edition < 2 { next.steps.is_empty() }
+  claim if result is some(next) and gives_way { next.steps.is_empty() }
+
+  // The page's notice goes by `is_outdated`.
+  claim @is_outdated() == gives_way
 
   if @edition > current_edition { return none }
   if not @is_outdated() { return Journal(@seed, steps: @steps) }

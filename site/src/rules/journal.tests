@@ -25,8 +25,17 @@ test "a challenge is saved as its seat" {
   expect json.encode(Step.challenge(12)) == `{"challenge":12}`
 }
 
-test "the second edition's save goes on with all its steps" (seed: u32, steps: List<Step>) {
-  expect Journal { edition: 2, seed, steps }.resumed() == Journal(seed, steps: steps)
+test "a second or third edition's save goes on, until it has a challenge" (
+  seed: u32,
+  steps: List<Step>,
+  at: u8,
+) {
+  edition = each(2, 3)
+  var kept = steps.filter(step => step is :play(_) | :go_on)
+  expect Journal { edition, seed, steps: kept }.resumed() == Journal(seed, steps: kept)
+  kept.insert(Int(at) % (kept.size + 1), :challenge(33))
+  expect Journal { edition, seed, steps: kept }.resumed() == Journal { edition: 1, seed }.resumed()
+  expect Journal(seed, steps: kept).resumed() == Journal(seed, steps: kept)
 }
 
 test "the first edition's save gives way to the herd that the second gave it" {

@@ -73,7 +73,7 @@ fn line_in(round: Round, hour: Hour, seat: Seat, ferns: u8) -> Line {
     opponent: bout.seat(side.other()),
     side,
     moves: bout.contest.moves,
-    gain: bout.contest.gain(side, ferns),
+    gain: round.gain(bout, side, ferns),
     card: if is_shown { bout.contest.fighter(side).card } else { none },
     is_challenge: round.is_challenge and is_yours,
   }
@@ -93,7 +93,7 @@ spec fn Line.is_true_of(self, round: Round, seat: Seat, ferns: u8) -> Bool {
     bout.seat(@side) == seat
       and bout.seat(@side.other()) == @opponent
       and @moves == bout.contest.moves
-      and @gain == bout.contest.gain(@side, ferns)
+      and @gain == bout.contest.gain(@side, ferns) + round.forfeit_to(seat)
       and @is_challenge == (round.is_challenge and (seat == you or @opponent == you))
       and @card == if is_shown { some(bout.contest.fighter(@side).card) } else { none }
   }
@@ -150,6 +150,8 @@ proof fn alike_lines(one: Round, other: Round, seat: Seat, ferns: u8, first: Lin
 
 spec fn looks_like(one: Round, other: Round) -> Bool {
   one.is_challenge == other.is_challenge
+    // The player's own energy, which is always on show, can limit the forfeit.
+    and (if one.is_challenge { one.energy[you] == other.energy[you] })
     and one.others.size == other.others.size
     and went_alike(one.yours, other.yours, true)
     and every i, bout in one.others {

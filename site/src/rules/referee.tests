@@ -39,6 +39,10 @@ fn Books.follow(edit self, bout: Bout, herd: Herd, ferns: Int) {
     if move != :yield { stakes[mover] = min([1, 3, 6, 12][Int(stage)], limit) }
   }
 
+  // If the player loses a challenge, they pay 5 more, or what they have left.
+  is_challenge = seats.has(0) and @challenge_hour == @lines[0].size
+  your_stake = stakes[if seats[0] == 0 { 0 } else { 1 }]
+  forfeit = if is_challenge { min(5, @energy[0] - your_stake) } else { 0 }
   for me in 0..2 {
     rival = 1 - me
     has_yielded = moves.last() == :yield
@@ -47,9 +51,9 @@ fn Books.follow(edit self, bout: Bout, herd: Herd, ferns: Int) {
     gain = if not has_yielded and cards[me] == cards[rival] {
       ferns / 2
     } else if wins {
-      stakes[rival] + ferns
+      stakes[rival] + ferns + (if seats[rival] == 0 { forfeit } else { 0 })
     } else {
-      -stakes[me]
+      -stakes[me] - (if seats[me] == 0 { forfeit } else { 0 })
     }
 
     @energy[seats[me]] += gain
@@ -61,7 +65,7 @@ fn Books.follow(edit self, bout: Bout, herd: Herd, ferns: Int) {
       moves,
       gain,
       card: if has_yielded and not seats.has(0) { none } else { cards[me] },
-      is_challenge: seats.has(0) and @challenge_hour == hour,
+      is_challenge,
     }
 
     @lines[seats[me]].push(line)

@@ -3,6 +3,9 @@ import random { Rng }
 import ./contest { Card, Contest, Fighter, Move, Side }
 import ./herd { Herd, Seat, all_seats, herd_size, you }
 
+// What a lost challenge costs the player, on top of their stake.
+pub const full_forfeit = 5
+
 // Only the rules can read the seats, since they would tell who's who in the dark.
 pub type Bout { internal opener: Seat, internal answerer: Seat, pub contest: Contest }
 
@@ -233,29 +236,54 @@ internal fn Round.move_rival(edit self, herd: Herd) {
   @yours.move_by_habit(herd)
 }
 
+// The forfeit that the player would pay if they lost at their present stake. Nobody leaves a
+// contest in debt, so it's never more than they'd have left.
+pub fn Round.forfeit_if_lost(self) -> Int {
+  fighter = @your_fighter()
+  if @is_challenge { min(full_forfeit, fighter.energy - fighter.stake) } else { 0 }
+}
+
+// The energy that one side of one of this round's contests gains or loses, with any forfeit.
+pub fn Round.gain(self, bout: Bout, side: Side, ferns: u8) -> Int {
+  gain = bout.contest.gain(side, ferns)
+  winner = bout.contest.winner() else return gain
+  if bout.seat(winner.other()) != you { return gain }
+  if side == winner { gain + @forfeit_if_lost() } else { gain - @forfeit_if_lost() }
+}
+
+// What the forfeit adds to an animal's energy. The claims use this, and the code doesn't.
+pub spec fn Round.forfeit_to(self, seat: Seat) -> Int {
+  is_owed = @is_challenge and @yours.contest.winner() == @your_side().other()
+  paid = if is_owed { min(5, @energy[you] - @your_fighter().stake) } else { 0 }
+  if seat == you { -paid } else if seat == @rival_seat() { paid } else { 0 }
+}
+
 // Each animal's energy once every contest has been paid out.
 internal fn Round.energy_after(self, ferns: u8) -> List<Size> {
   claim result.size == herd_size
   claim every bout in @bouts() {
     every side: Side {
-      result[bout.seat(side)] == @energy[bout.seat(side)] + bout.contest.gain(side, ferns)
+      seat = bout.seat(side)
+      result[seat] == @energy[seat] + bout.contest.gain(side, ferns) + @forfeit_to(seat)
     }
   }
 
   var energy = @energy
-  pay_out(@yours, ferns, edit energy)
-  for bout in @others { pay_out(bout, ferns, edit energy) }
+  @pay_out(@yours, ferns, edit energy)
+  for bout in @others { @pay_out(bout, ferns, edit energy) }
   energy
 }
 
-fn pay_out(bout: Bout, ferns: u8, edit energy: [Size]) {
-  energy[bout.opener] = energy_left(bout.contest, :opener, ferns)
-  energy[bout.answerer] = energy_left(bout.contest, :answerer, ferns)
+fn Round.pay_out(self, bout: Bout, ferns: u8, edit energy: [Size]) {
+  energy[bout.opener] = @energy_left(bout, :opener, ferns)
+  energy[bout.answerer] = @energy_left(bout, :answerer, ferns)
 }
 
-fn energy_left(contest: Contest, side: Side, ferns: u8) -> Int {
+fn Round.energy_left(self, bout: Bout, side: Side, ferns: u8) -> Int {
+  proved require @bouts().has(bout)
+
   // Nobody leaves a contest in debt.
   claim result >= 0
 
-  contest.fighter(side).energy + contest.gain(side, ferns)
+  bout.contest.fighter(side).energy + @gain(bout, side, ferns)
 }

@@ -147,8 +147,8 @@ internal fn Season.move_rival(edit self) { @round.move_rival(@herd) }
 internal fn Season.energy_after_round(self) -> List<Size> {
   claim every bout in @round.bouts() {
     every side: Side {
-      result.get(bout.seat(side))
-        == @round.energy[bout.seat(side)] + bout.contest.gain(side, @weather().ferns)
+      (seat, gain) = (bout.seat(side), bout.contest.gain(side, @weather().ferns))
+      result.get(seat) == @round.energy[seat] + gain + @round.forfeit_to(seat)
     }
   }
 

@@ -110,7 +110,7 @@ test "a challenge of the rival that you'd have drawn is spent, until the next se
   choose(tab, "Yield")
   expect status(tab) == spent and tab.texts(css(".buttons button")) == ["Next contest"]
   ended = open_hatching(:dawn, "Cairn")
-  expect ended.texts(css("tr:has(.your-row) td")) == ["15", "You", "Proud", "31", "1"]
+  expect ended.texts(css("tr:has(.your-row) td")) == ["23", "You", "Proud", "26", "0"]
   choose(ended, "Next season")
   open_record(ended, "You")
   expect status(ended) == unspent and record_lines(ended) == []
