@@ -3,6 +3,7 @@ import ./rules/contest { Move, Side }
 import ./rules/game { Game }
 import ./rules/habits { Style }
 import ./rules/record { Line }
+import ./rules/round { full_forfeit }
 
 pub fn capitalized(word: Str) -> Text { word[..1].upper_ascii() + word[1..] }
 
@@ -24,8 +25,11 @@ pub fn rival_name(game: Game) -> Text { game.rival()?.name else "A stranger" }
 
 // What a move would cost the player, or why they can't make it.
 pub fn move_cost(game: Game, move: Move) -> Text {
-  standoff = game.contest().standoff()
-  if move == :yield { return "lose {game.season.round.your_fighter().stake}" }
+  (round, standoff) = (game.season.round, game.contest().standoff())
+  if move == :yield {
+    return "lose {round.your_fighter().stake + round.forfeit_if_lost()}"
+  }
+
   stage = move.threat else {
     return if standoff.allows(move) {
       "match {standoff.stake_at(standoff.stage)}"
@@ -98,7 +102,7 @@ pub fn verdict(game: Game) -> Text {
 pub fn payout(game: Game) -> Text {
   round = game.season.round
   ferns = game.season.weather().ferns
-  gain = game.contest().gain(round.your_side(), ferns)
+  gain = round.gain(round.yours, round.your_side(), ferns)
   winner = game.contest().winner() else {
     return if gain == 0 {
       "You keep your stake."
@@ -107,9 +111,25 @@ pub fn payout(game: Game) -> Text {
     }
   }
 
-  if winner != round.your_side() { return "You lose {-gain} energy." }
+  if winner != round.your_side() { return loss(game, -gain) }
   if ferns == 0 { return "You gain {gain} energy." }
   "You gain {gain} energy: {round.rival_fighter().stake} from your rival and {ferns} from the ferns."
+}
+
+fn loss(game: Game, total: Int) -> Text {
+  if not game.season.round.is_challenge { return "You lose {total} energy." }
+  forfeit = game.season.round.forfeit_if_lost()
+  if forfeit == 0 {
+    return "You lose {total} energy, and have nothing left for the forfeit."
+  }
+
+  shortfall = if forfeit < full_forfeit { " That's all you had." } else { "" }
+  "You lose {total} energy, of which {forfeit} is the forfeit.{shortfall}"
+}
+
+pub fn forfeit_warning() -> Text {
+  "If you lose, you pay your rival a forfeit of {full_forfeit} energy on top of your stake, "
+    + "or all that you have left if that's less."
 }
 
 pub fn challenge_status(game: Game) -> Str {

@@ -59,12 +59,14 @@ view Leaders(on.close) {
     id="leaders"
     class="leaders"
     aria-label="Choose your next rival"
+    aria-describedby="forfeit"
     on.close={on.close()}
   >
     <header class="dialog-top">
       <h2 tabindex="-1" autofocus>"Choose your next rival"</h2>
       <button on.click={on.close()}>"Not now"</button>
     </header>
+    <p id="forfeit">{words.forfeit_warning()}</p>
     <p class="muted">"These are ahead of you. Choose a name to read its record."</p>
     <data_table.Table table={@table} label="The animals ahead of you" class="rows">
       view cell(row, field) {

@@ -3,7 +3,7 @@ import test_tabs { BrowserTab, css, open_tab, role, wait }
 import ../rules/game { Step }
 import ../rules/habits { Style }
 import ../rules/journal { Journal }
-import ../rules/players { after_payout, play_on, seat_of }
+import ../rules/players { after_payout, play_on, play_until, seat_of }
 import ../rules/season { Hour }
 import ../visits {
   choose, crossed_off, headline, open_game, open_on_phone, open_record, record_lines,
@@ -16,6 +16,8 @@ const spent = "You've spent this season's challenge."
 
 fn status(tab: BrowserTab) -> Text { tab.texts(css("#challenge")).join("") }
 fn listed(tab: BrowserTab) -> List<Text> { tab.texts(css("#leaders .opens-record")) }
+fn yield_cost(tab: BrowserTab) -> Text { tab.texts(css("#cost-yield")).join("") }
+fn payout(tab: BrowserTab) -> Text { tab.texts(css(".controls p span")).join("") }
 fn open_after(hour: Hour) -> BrowserTab { open_game(0, steps: after_payout(0, hour).1) }
 
 fn challenge(tab: BrowserTab, name: Str) {
@@ -43,6 +45,7 @@ test "the list has those ahead of you, and you can read their records and back o
   choose(tab, "Yield")
   expect tab.texts(css("#you .energy")) == ["17 energy"]
   tab.click("Challenge…")
+  expect tab.has_text(css("#leaders"), "If you lose, you pay your rival a forfeit of 5 energy")
   row = "#leaders tr:has([aria-label='Challenge Gorse'])"
   expect tab.texts(css("{row} td"))[..3] == ["Gorse", "Stubborn", "31"]
   expect crossed_off(tab, row) == ["7–8", "9–10"]
@@ -73,6 +76,7 @@ test "a challenge of Gorse, from the second edition's save, is played, recorded 
   challenge(tab, "Gorse")
   expect headline(tab) == "You go first." and tab.texts(css("#rival strong")) == ["Gorse"]
   expect crossed_off(tab, "#rival") == ["7–8", "9–10"]
+  expect tab.texts(css(".energy")) == ["20 energy", "34 energy"] and yield_cost(tab) == "lose 6"
   expect_same_after_reload(tab)
   choose(tab, "Charge")
   expect headline(tab) == "Your 7 beats Gorse's 4!" and tab.is_visible("You're 1st of 36")
@@ -85,6 +89,85 @@ test "a challenge of Gorse, from the second edition's save, is played, recorded 
   expect last_line(tab, "Sedge") == "Afternoon | Mica | {scare} | won 3 | not shown"
   expect last_line(tab, "Mica") == "Afternoon | Sedge | {scare} | lost 1 | not shown"
   expect tab.is_visible("Sedge: 32 energy") and tab.is_visible("Mica: 19 energy")
+}
+
+test "yielding a challenge of Gorse, from the third edition's save, costs the forfeit" {
+  set_time_limit(120s)
+  tab = visits.open_save(
+    `{"edition":3,"seed":0,"steps":[{"play":"charge"},"go_on",{"play":"yield"}]}`
+  )
+  challenge(tab, "Gorse")
+  expect tab.stored(:local, "game")
+    == `{"edition":4,"seed":0,"steps":[{"play":"charge"},"go_on",{"play":"yield"},{"challenge":33}]}`
+  choose(tab, "Yield")
+  expect payout(tab) == "You lose 6 energy, of which 5 is the forfeit."
+  expect tab.texts(css(".energy")) == ["14 energy", "42 energy"]
+  expect tab.is_visible("You're 29th of 36")
+  expect last_line(tab, "You") == "Afternoon (challenge) | Gorse | You yielded | lost 6 | 7"
+  expect last_line(tab, "Gorse") == "Afternoon (challenge) | You | You yielded | won 8 | 4"
+}
+
+test "a challenge of Sedge is lost when horns meet, and a reload brings back the forfeit" {
+  set_time_limit(120s)
+  tab = open_after(:morning)
+  challenge(tab, "Sedge")
+  expect tab.texts(css("#rival .energy")) == ["29 energy"]
+  choose(tab, "Charge")
+  expect payout(tab) == "You lose 17 energy, of which 5 is the forfeit."
+  expect tab.texts(css(".energy")) == ["3 energy", "48 energy"]
+  expect tab.is_visible("You're 35th of 36")
+  expect_same_after_reload(tab)
+  clash = "You charged, Sedge locked horns"
+  expect last_line(tab, "You") == "Afternoon (challenge) | Sedge | {clash} | lost 17 | 7"
+  expect last_line(tab, "Sedge") == "Afternoon (challenge) | You | {clash} | won 19 | 8"
+}
+
+test "a challenge of Birch is drawn, with no forfeit" {
+  set_time_limit(120s)
+  tab = open_after(:morning)
+  challenge(tab, "Birch")
+  choose(tab, "Charge")
+  expect headline(tab) == "A dead heat, at 7 each."
+  expect payout(tab) == "You keep your stake, and gain 1 from the ferns."
+  expect tab.texts(css(".energy")) == ["21 energy", "23 energy"]
+}
+
+test "in a winter with no ferns, the rival wins just your stake and the forfeit" {
+  set_time_limit(120s)
+  (_, steps) = play_until(2, Style.proud.founder, it => {
+    it.season.number == 4 and it.season.hour == :morning and it.phase == :settled
+  })
+
+  tab = open_game(2, steps: steps)
+  expect tab.texts(css("#you .energy")) == ["24 energy"]
+  tab.click("Challenge…")
+  row = "#leaders tr:has([aria-label='Challenge Sorrel'])"
+  expect tab.texts(css("{row} td"))[..3] == ["Sorrel", "Bully", "30"]
+  wait(1s)
+  choose(tab, "Challenge Sorrel")
+  expect tab.texts(css("#you .strength")) == ["Strength 2"]
+  expect crossed_off(tab, "#you") == ["1–2", "3–4", "9–10"]
+  expect crossed_off(tab, "#rival") == ["9–10"]
+  choose(tab, "Yield")
+  expect tab.texts(css(".energy")) == ["21 energy", "39 energy"]
+  open_record(tab, "Sorrel")
+  lines = record_lines(tab)
+  expect lines.map(line => Text(line.split_text(" | ").list()[1])) == ["Pumice", "Quartz", "You"]
+  expect lines[2].contains("| Sorrel charged, you yielded | won 6 |")
+}
+
+test "with too little for the whole forfeit, the page gives what you really lose" {
+  set_time_limit(120s)
+  (broke, steps) = after_payout(14, :dawn)
+  tab = open_game(14, steps: steps + [Step.challenge(broke.challengeable()[0])])
+  expect tab.texts(css("#you .energy")) == ["3 energy"] and yield_cost(tab) == "lose 3"
+  (move, told) = each(
+    ("Yield", "You lose 3 energy, of which 2 is the forfeit. That's all you had."),
+    ("Lock horns", "You lose 3 energy, and have nothing left for the forfeit."),
+  )
+  choose(tab, move)
+  expect payout(tab) == told and tab.texts(css("#you .energy")) == ["0 energy"]
+  expect last_line(tab, "You").contains("| lost 3 |")
 }
 
 // The game at its first hatching, after a challenge.
@@ -109,6 +192,9 @@ test "a challenge of the rival that you'd have drawn is spent, until the next se
   challenge(tab, "Cairn")
   choose(tab, "Yield")
   expect status(tab) == spent and tab.texts(css(".buttons button")) == ["Next contest"]
+  expect tab.texts(css(".energy")) == ["12 energy", "28 energy"]
+  choose(tab, "Next contest")
+  expect yield_cost(tab) == "lose 1"
   ended = open_hatching(:dawn, "Cairn")
   expect ended.texts(css("tr:has(.your-row) td")) == ["23", "You", "Proud", "26", "0"]
   choose(ended, "Next season")
@@ -161,14 +247,21 @@ test "a double click that opens the list doesn't choose from it" {
   set_time_limit(120s)
   tab = open_after(:morning)
 
-  // At one of these heights, a row's button comes up under the pointer.
-  for height in [700, 740, 780, 820] {
-    tab.resize(390, height)
+  // At one of these widths, a row's button has to come up under the pointer.
+  var near_misses = 0
+  for width in 390..460 by 10 {
+    tab.resize(width, 800)
+    offer = tab.bounding_boxes(css(".offer"))[0]
+    (x, y) = (offer.x + offer.width / 2.0, offer.y + offer.height / 2.0)
     tab.double_click("Challenge…")
     expect status(tab) == unspent
     if tab.is_visible(css("#record")) { tab.click("Close") }
+    near_misses += tab.bounding_boxes(css("#leaders .primary"))
+      .count(it => it.x < x < it.x + it.width and it.y < y < it.y + it.height)
     tab.click("Not now")
   }
+
+  expect near_misses > 0
 }
 
 test "the list closes when another tab takes the challenge" {

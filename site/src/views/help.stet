@@ -7,6 +7,7 @@ import ../rules/contest { Stage, top_card }
 import ../rules/habits { Style }
 import ../rules/herd { herd_size, litters }
 import ../rules/season { grazing, starting_energy }
+import ../words
 import ./rival { StyleName }
 
 pub view Help(on.close) {
@@ -61,6 +62,10 @@ pub view Help(on.close) {
         <p>
           "It changes places with the rival that you'd have drawn, and all keep the cards that they were dealt. "
           "An unused challenge isn't carried over."
+        </p>
+        <p>
+          <b>"A challenge is a risk."</b> " {words.forfeit_warning()} "
+          "Yielding counts as losing. If you win or draw, nobody pays it."
         </p>
       </div>
       <div>

@@ -30,9 +30,10 @@ test "a key makes no move while the rules are open" {
   expect headline(tab) == "You go first."
 }
 
-test "the rules explain the records and the challenge" {
+test "the rules explain the records, the challenge and the forfeit" {
   tab = open_game(5)
   tab.click("How to play")
   expect tab.has_text(css("dialog"), "A card is shown if horns met, or if you were in that contest")
   expect tab.has_text(css("dialog"), "you may challenge any animal that's ahead of you")
+  expect tab.has_text(css("dialog"), "a forfeit of 5 energy on top of your stake")
 }
