@@ -46,7 +46,13 @@ pub fn read(text: Str) -> Journal? {
   json.try_decode<Journal>(text)
 }
 
+spec fn Journal.gives_way(self) -> Bool {
+  @edition < 2 or (@edition is 2 | 3 and any step in @steps { step is :challenge(_) })
+}
+
 pub fn Journal.is_outdated(self) -> Bool {
+  claim result == @gives_way()
+
   @edition < oldest_resumable_edition
     or (@edition < forfeit_edition and @steps.any(step => step is :challenge(_)))
 }
@@ -55,19 +61,14 @@ pub fn Journal.is_outdated(self) -> Bool {
 // herd, whose seed follows from the old one, so that neither a reload nor another tab deals it
 // again.
 pub fn Journal.resumed(self) -> Journal? {
-  spec has_challenge = any step in @steps { step is :challenge(_) }
-  spec gives_way = @edition < 2 or (@edition is 2 | 3 and has_challenge)
   claim (result is none) == (@edition > current_edition)
   claim if @edition == current_edition { result == self }
   claim if result is some(next) { next.edition == current_edition }
-  claim if @edition is 2 | 3 and not has_challenge {
+  claim if @edition is 2 | 3 and not @gives_way() {
     result is some(next) and next.seed == @seed and next.steps == @steps
   }
 
-  claim if result is some(next) and gives_way { next.steps.is_empty() }
-
-  // The page's notice goes by `is_outdated`.
-  claim @is_outdated() == gives_way
+  claim if result is some(next) and @gives_way() { next.steps.is_empty() }
 
   if @edition > current_edition { return none }
   if not @is_outdated() { return Journal(@seed, steps: @steps) }

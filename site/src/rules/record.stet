@@ -99,6 +99,22 @@ spec fn Line.is_true_of(self, round: Round, seat: Seat, ferns: u8) -> Bool {
   }
 }
 
+// A forfeit only moves energy. Whatever happened in the player's contest, the two animals have just
+// the ferns more between them, and each one's record gives the change in its standing.
+pub proof fn forfeit_only_moves_energy(game: Game, yours: Record, theirs: Record) {
+  spec (round, hour) = (game.season.round, Int(game.season.hour))
+  spec rival = round.rival_seat()
+
+  require game.phase != :dueling
+  require Record.of(game, you) == yours and Record.of(game, rival) == theirs
+
+  claim yours.lines[hour].gain + theirs.lines[hour].gain == game.season.weather().ferns
+  claim if game.energy() returns energy {
+    energy[you] == round.energy[you] + yours.lines[hour].gain
+      and energy[rival] == round.energy[rival] + theirs.lines[hour].gain
+  }
+}
+
 // Whoever counts cards by a record is never misled. Each card in it is the one that the animal was
 // dealt, and no pair is crossed off while its card has yet to be played, unless the player holds
 // it.

@@ -239,12 +239,18 @@ internal fn Round.move_rival(edit self, herd: Herd) {
 // The forfeit that the player would pay if they lost at their present stake. Nobody leaves a
 // contest in debt, so it's never more than they'd have left.
 pub fn Round.forfeit_if_lost(self) -> Int {
+  claim result == if @is_challenge { min(5, @energy[you] - @your_fighter().stake) } else { 0 }
+
   fighter = @your_fighter()
   if @is_challenge { min(full_forfeit, fighter.energy - fighter.stake) } else { 0 }
 }
 
 // The energy that one side of one of this round's contests gains or loses, with any forfeit.
 pub fn Round.gain(self, bout: Bout, side: Side, ferns: u8) -> Int {
+  claim if @bouts().has(bout) {
+    result == bout.contest.gain(side, ferns) + @forfeit_to(bout.seat(side))
+  }
+
   gain = bout.contest.gain(side, ferns)
   winner = bout.contest.winner() else return gain
   if bout.seat(winner.other()) != you { return gain }
@@ -270,11 +276,31 @@ internal fn Round.energy_after(self, ferns: u8) -> List<Size> {
 
   var energy = @energy
   @pay_out(@yours, ferns, edit energy)
-  for bout in @others { @pay_out(bout, ferns, edit energy) }
+  for done, bout in @others {
+    invariant energy.size == herd_size
+    invariant every side: Side {
+      seat = @yours.seat(side)
+      energy[seat] == @energy[seat] + @yours.contest.gain(side, ferns) + @forfeit_to(seat)
+    }
+
+    invariant every i in 0..done {
+      every side: Side {
+        seat = @others[i].seat(side)
+        energy[seat] == @energy[seat] + @others[i].contest.gain(side, ferns)
+      }
+    }
+
+    prove @bouts()[0] == @yours and @bouts()[done + 1] == bout
+    prove every i in 0..done { @bouts()[i + 1] == @others[i] }
+    @pay_out(bout, ferns, edit energy)
+  }
+
   energy
 }
 
 fn Round.pay_out(self, bout: Bout, ferns: u8, edit energy: [Size]) {
+  proved require @bouts().has(bout)
+
   energy[bout.opener] = @energy_left(bout, :opener, ferns)
   energy[bout.answerer] = @energy_left(bout, :answerer, ferns)
 }
