@@ -93,9 +93,9 @@ the markup, and play.stet paces and saves the game.
 
 | Rule | Proved | Only tested |
 |-|-|-|
-| No animal stakes more energy than it has | No stake is above the energy that either animal began the round with, and nobody leaves a contest in debt. | |
+| No animal stakes more energy than it has | No stake is above the energy that either animal began the round with, and nobody leaves a contest in debt, even after a forfeit. | |
 | Every stage costs more, until one yields or horns meet | A threat stakes its price or the poorer animal's energy, whichever is less, and that's more than either had staked. Only yielding or locking horns ends a contest. Whoever yields loses. When horns meet, the stakes are equal and the stronger card wins. | The prices themselves, and just which threats are allowed. |
-| Energy comes from contests | All start a season level. The winner takes the loser's stake and the ferns, and a draw shares the ferns. Each animal takes all of its energy into the next round, with its grazing. | The figures for the start, the ferns and the grazing. |
+| Energy comes from contests | All start a season level. The winner takes the loser's stake and the ferns, and a draw shares the ferns. Nothing else changes hands but a forfeit. Each animal takes all of its energy into the next round, with its grazing. | The figures for the start, the ferns and the grazing. |
 | The deal is fair | Each animal has exactly one contest in a round. In a season it plays each card of one hand, which has a 1 or 2, a 3 or 4, and so on. Within a season, you open every other contest. | That the hands and the pairs are shuffled. |
 | A rival acts from its own card, its habits and what it can see | Every move of every rival, in any pair, is the one that its habits choose from its own card, the last threat and the limit on stakes. That move is always allowed, and is the same whatever the other card is. Its habits set which cards it threatens, stands or yields with. | Which threat it makes when it can't pay for a charge, and which habits count as which style. |
 | The herd's size never changes | Every herd has exactly 36 animals. | |
@@ -103,15 +103,17 @@ the markup, and play.stet paces and saves the game.
 | Habits are inherited | A calf is within one notch of its parent's habits, unless it's a throwback, which has all the habits of a founder. A calf is your kin just when its parent is. | How notches are counted, and how often a calf slips or is a throwback. |
 | Your calves copy the way you played | Each of your moves in the season is recorded, with its card. No habits would have made more of those moves than the ones that you pass on, and of those that make as many, you get the ones that come first by the rule above. If you played just as one founder would and no other, you're known by its style, unless last season's habits would have made every move too. | That keeping to a style gets you known by it within two seasons, in 100 seeds' games. Which is taken of several that are equally near and are no founder's. |
 | Whatever wins this season is what you face in the next | A season's herd doesn't change. The next season's is bred from it by the rules above, from the energy after the night's contests. The game keeps each of those herds, and your real litter in each, and ends only after the twelfth season. | That a game gets to its end, adding up the score, and laying out the family chart. |
-| A record is true | It has a line for each of this season's contests that has been paid out, and no other. Each gives the real opponent, moves and gain, whether it was your challenge, and the card that was dealt, just when that was shown. A pair is crossed off just when its card was shown or you hold it, and so never while that card is still to come. | The words that the page makes of it, and that it shows the right animal's. |
-| A record keeps secrets | Two seasons whose paid-out contests looked alike, and in which you hold the same card, make the same records, whatever the cards that weren't shown and whatever is happening in the round under way. During the night's contest there's no record but yours. | That a record that's open then closes. |
+| A record is true | It has a line for each of this season's contests that has been paid out, and no other. Each gives the real opponent, moves and gain, with any forfeit, whether it was your challenge, and the card that was dealt, just when that was shown. A pair is crossed off just when its card was shown or you hold it, and so never while that card is still to come. | The words that the page makes of it, and that it shows the right animal's. |
+| A record keeps secrets | Two seasons whose paid-out contests looked alike, and in which you hold the same card, make the same records, whatever the cards that weren't shown and whatever is happening in the round under way. For a challenge, looking alike includes your own energy, which can limit the forfeit. During the night's contest there's no record but yours. | That a record that's open then closes. |
 | You have one challenge a season | It's allowed just after the first three payouts, against an animal with more energy, while it's unspent. The list has just those animals, in the standings' order. No season has two, each starts with one, and it isn't among the moves that your habits are read from. | The list's other columns, and the words that say whether you still have it. |
-| A challenge changes only who meets whom | The round comes from the same draw, with the chosen animal and the drawn rival in each other's places, and nobody else moved. The hands, the energy going into the round and the random numbers to come are the same. The rules above hold of that round as of any other. | |
+| Until its payout, a challenge changes only who meets whom | The round comes from the same draw, with the chosen animal and the drawn rival in each other's places, and nobody else moved. The hands, the energy going into the round and the random numbers to come are the same. The rules above hold of that round as of any other. | |
+| A lost challenge costs a forfeit | If you lose a challenge, however you lose, the payout takes 5 more from you and gives it to your rival, or all that you have left if that's less. No other contest has a forfeit, and no other animal's energy is touched by one. | That the standings count it from the payout and no sooner. The words in the list, on the Yield button, at the payout and in How to play. |
+| A forfeit only moves energy | After any contest of yours, you and your rival have just the ferns more between you, and each of your records gives the real change in that animal's energy. | |
 | The rival's card is secret | `Game.rival_card` gives nothing until the contest is over, and gives the right card once it's paid out. | That the markup and the sounds give no other sign of it. |
 | At night the rival's style is hidden | During the night's contest, `Game.rival` and `Game.animal_in` name nobody, in any pair. At other times they name the right animal. | That the words and the standings show no name or color. |
 | At night the rival's energy is hidden | During the night's contest, `Game.rival_energy` gives nothing unless it's both below 12 and below yours. Otherwise it gives the right figure. The limit on stakes is never above 12. | That the plate and the notes follow it, and that no other words tell it. |
 | The picture has no tells | Until the payout, two contests with the same moves, stakes and outcome, in the same setting, make the same Scene, whatever the cards and the energies. At night they do whoever the rival is, and until the contest is over, whatever the other pairs did. | That the picture shows what it should, and that the pace of the moves tells nothing. |
-| A save knows its rules | A save of this edition or the second is resumed with its seed and all its steps, the first's with no steps, and a later one's not at all. | Reading the edition from saved text, the notices, and that a later save is never written over. That the rules don't change within an edition, by a fingerprint of 150 games and of every habit's moves, and that games with no challenge still have the second's fingerprint. That a reload brings back the same game, challenges included. |
+| A save knows its rules | A save of this edition, or of the second or third with no challenge, is resumed with its seed and all its steps. Any other earlier save is resumed with no steps, and a later one not at all. | Reading the edition from saved text, the notices, and that a later save is never written over. That the rules don't change within an edition, by a fingerprint of 150 games and of every habit's moves, and that games with no challenge still have the second's fingerprint. That a reload brings back the same game, challenges included. |
 
 The proofs are about calls that return, so they don't rule out a panic. Indexes, sums and each plain
 `require` are checked at run time.
