@@ -1,0 +1,53 @@
+# Reviews
+
+## 2027-01-08, of a638634 (the fourth edition)
+
+I found one bug, which is rare and is in saving. I found none in the rules.
+
+**Tried,** on the built page in Chromium:
+
+- Three whole games of random moves and challenges, against books of my own: stakes, forfeits, the
+  herd's size and total energy, records, pairs, the list to challenge from, the score, and reloads.
+- Two tabs, taking turns and moving at once. Back and forward. Storage that's full or refused.
+- Saves that are cut short, have odd seeds or impossible steps, or are another edition's. Tabs of the
+  first and third editions, rebuilt from the history, beside today's. Neither wrote over today's save.
+- Keys while each dialog is open, double clicks and taps on the buttons that close one, and emulated
+  touch screens from 320 pixels wide. I tried no real phone or screen reader.
+
+### Bug: after one failed save, a tab can stop saving for good, and play on with no warning
+
+**Input.**
+
+1. Open tab A on the save `{"edition":4,"seed":0,"steps":[]}`, and fill the site's localStorage.
+2. Charge. The page says "Your changes couldn't be saved on this device." Dismiss that, and free the room.
+3. Open tab B, yield there, and close it.
+4. In A, press N, Y, N, C and N, waiting for each. Choose "New herd" and "Start over". Reload.
+
+**The right answer.** README.md says that the game is saved after every step, that all its tabs play the
+same one, and that "in a tab that has fallen behind, a move only brings it up to date". So by its first N,
+A should show B's game, and its later steps should be saved, since there's room. At the least, it should
+say that they aren't.
+
+**What it did.** A played its own game on to the fourth contest, and then started a new herd. None of that
+was saved, and no notice came back. The reload opened on B's yield at dawn, so all of A's play was lost.
+If the notice isn't dismissed, it stays up, and the rest is the same.
+
+### For the owner to decide
+
+- **Should a challenger who's short of energy escape the forfeit?** This is README.md's open question, and
+  it comes up often. With 12 energy or less, a charge that's lost pays none. For example, in seed 14,
+  charge, challenge Dune and lock horns: "You lose 3 energy, and have nothing left for the forfeit."
+  I played 200 seeds as each founder, challenging at random at each season's first chance. Of 4,099 lost
+  challenges, 793 (19%) paid less than 5, and 473 (12%) paid nothing. Even so, challenging at random no
+  longer pays: each founder had fewer calves than with no challenges, by 1% to 22%.
+- **Should the payout take the focus and move the page?** In seed 0, put the focus on a bar of the
+  standings, and press C. At the payout the focus jumps to "Next contest", so an Enter that was meant for
+  a record goes on, and passes up that chance to challenge. On a phone, scroll down after a move, and the
+  payout pulls the page back up, by 586 pixels when I tried it. The hatching does so too, if you've
+  scrolled past its button within a second.
+- **Should the game that replaces a damaged save be kept before its first move?** Today each reload deals
+  another, which it doesn't on a first visit or after an earlier edition's save.
+- **Should the proof about the picture cover more secrets?** In a scratch copy, I put the other pairs'
+  unshown cards into the Scene, and after the payout a card that was still to come. I also had the standings
+  count each daytime round before it was paid out. All 175 claims were still proved. The committed
+  program does none of these things.
