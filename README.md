@@ -89,7 +89,8 @@ where older tabs look for it.
 ## The rules that it keeps
 
 The rules are in site/src/rules/, which has no vars or views. art/ paints the two canvases, views/ has
-the markup, and play.stet paces and saves the game.
+the markup, and play.stet paces and saves the game. The proofs are about the rules, and what they hand
+to the page. What the page then shows or stores is only tested.
 
 | Rule | Proved | Only tested |
 |-|-|-|
@@ -104,26 +105,28 @@ the markup, and play.stet paces and saves the game.
 | Your calves copy the way you played | Each of your moves in the season is recorded, with its card. No habits would have made more of those moves than the ones that you pass on, and of those that make as many, you get the ones that come first by the rule above. If you played just as one founder would and no other, you're known by its style, unless last season's habits would have made every move too. | That keeping to a style gets you known by it within two seasons, in 100 seeds' games. Which is taken of several that are equally near and are no founder's. |
 | Whatever wins this season is what you face in the next | A season's herd doesn't change. The next season's is bred from it by the rules above, from the energy after the night's contests. The game keeps each of those herds, and your real litter in each, and ends only after the twelfth season. | That a game gets to its end, adding up the score, and laying out the family chart. |
 | A record is true | It has a line for each of this season's contests that has been paid out, and no other. Each gives the real opponent, moves and gain, with any forfeit, whether it was your challenge, and the card that was dealt, just when that was shown. A pair is crossed off just when its card was shown or you hold it, and so never while that card is still to come. | The words that the page makes of it, and that it shows the right animal's. |
-| A record keeps secrets | Two seasons whose paid-out contests looked alike, and in which you hold the same card, make the same records, whatever the cards that weren't shown and whatever is happening in the round under way. For a challenge, looking alike includes your own energy, which can limit the forfeit. During the night's contest there's no record but yours. | That a record that's open then closes. |
-| You have one challenge a season | It's allowed just after the first three payouts, against an animal with more energy, while it's unspent. The list has just those animals, in the standings' order. No season has two, each starts with one, and it isn't among the moves that your habits are read from. | The list's other columns, and the words that say whether you still have it. |
+| A record keeps secrets | A record tells nothing of a card that wasn't shown, beyond what the moves and the outcome tell. Of a round that hasn't been paid out, it tells only the pair of the card that you hold. During the night's contest there's no record but yours. | That a record that's open then closes. |
+| You have one challenge a season | It's allowed just after the first three payouts, against an animal that has more energy in the standings, while it's unspent. The list has just those animals, in the standings' order. No season has two, each starts with one, and it isn't among the moves that your habits are read from. | The list's other columns, and the words that say whether you still have it. |
 | Until its payout, a challenge changes only who meets whom | The round comes from the same draw, with the chosen animal and the drawn rival in each other's places, and nobody else moved. The hands, the energy going into the round and the random numbers to come are the same. The rules above hold of that round as of any other. | |
-| A lost challenge costs a forfeit | If you lose a challenge, however you lose, the payout takes 5 more from you and gives it to your rival, or all that you have left if that's less. No other contest has a forfeit, and no other animal's energy is touched by one. | That the standings count it from the payout and no sooner. The words in the list, on the Yield button, at the payout and in How to play. |
+| A lost challenge costs a forfeit | If you lose a challenge, however you lose, the payout takes 5 more from you and gives it to your rival, or all that you have left if that's less. No other contest has a forfeit, and no other animal's energy is touched by one. | The words in the list, on the Yield button, at the payout and in How to play. |
 | A forfeit only moves energy | After any contest of yours, you and your rival have just the ferns more between you, and each of your records gives the real change in that animal's energy. | |
-| The rival's card is secret | `Game.rival_card` gives nothing until the contest is over, and gives the right card once it's paid out. | That the markup and the sounds give no other sign of it. |
-| At night the rival's style is hidden | During the night's contest, `Game.rival` and `Game.animal_in` name nobody, in any pair. At other times they name the right animal. | That the words and the standings show no name or color. |
-| At night the rival's energy is hidden | During the night's contest, `Game.rival_energy` gives nothing unless it's both below 12 and below yours. Otherwise it gives the right figure. The limit on stakes is never above 12. | That the plate and the notes follow it, and that no other words tell it. |
-| The picture has no tells | Until the payout, two contests with the same moves, stakes and outcome, in the same setting, make the same Scene, whatever the cards and the energies. At night they do whoever the rival is, and until the contest is over, whatever the other pairs did. | That the picture shows what it should, and that the pace of the moves tells nothing. |
-| A save knows its rules | A save of this edition, or of the second or third with no challenge, is resumed with its seed and all its steps. Any other earlier save is resumed with no steps, and a later one not at all. | Reading the edition from saved text, the notices, and that a later save is never written over. That the rules don't change within an edition, by a fingerprint of 150 games and of every habit's moves, and that games with no challenge still have the second's fingerprint. That a reload brings back the same game, challenges included. |
+| The rival's card is secret | When the page asks for the rival's card, it gets none until the contest is over, and the right one after the payout. | That the markup and the sounds give no other sign of it. |
+| At night the rival's style is hidden | When the page asks who is in a pair, it gets nobody during the night's contest, and the right animal at other times. | That the words and the standings show no name or color. |
+| At night the rival's energy is hidden | When the page asks for the rival's energy during the night's contest, it gets none unless that's both below 12 and below yours. Any figure that it gets is the one in the standings. The limit on stakes is never above 12. | That the plate and the notes follow it, and that no other words tell it. |
+| The picture has no tells | Until the payout, the art is told nothing of your rival's card or energy, beyond the moves, the stakes and the outcome. During the night's contest, it isn't told who the rival is, or what the other pairs did. This leaves out some secrets, as "The picture" says below. | That the picture shows what it should, and that the pace of the moves tells nothing. |
+| A save knows its rules | A save of this edition, or of the second or third with no challenge, goes on with its seed and all its steps. Any other earlier save starts from the beginning, and a later edition's isn't played. | Reading the edition from saved text, the notices, and that a later save is never written over. That the rules don't change within an edition, and that games with no challenge still go as in the second, by comparing 150 games and every habit's moves. That a reload brings back the same game, challenges included. |
+
+**The energy on show.** Several of these rules go by the figures in the standings. It's proved that yours and
+your rival's are right after a payout, and that calves go by everyone's real energy. It's only tested that
+the other figures are right, and that the standings count a round, or a forfeit, no sooner than its payout.
 
 The proofs are about calls that return, so they don't rule out a panic. Indexes, sums and each plain
 `require` are checked at run time.
 
 **The secrets.** Code outside rules/ doesn't compile if it reads a card, a fighter's energy or a
 contest's seats, so it has to ask the Game. package.stet also stops the views from dealing cards or
-playing a copy of the game forward. The art can't use the Game or the page's state at all. It paints
-the main picture from a Scene (rules/scene.stet), so a mark anywhere in it that depends on a secret
-either doesn't compile or breaks the Scene's proof. The season's earlier rounds are also closed to the
-page, which sees them only as Records (rules/record.stet).
+playing a copy of the game forward. The season's earlier rounds are also closed to the page, which
+sees them only as Records (rules/record.stet).
 
 The views do have the Game, so there a new public function in rules/ could still give a secret away,
 and so could `==` on two values that hold one. secrets.tests compares the page's words in games that
@@ -131,15 +134,21 @@ differ in the rival's card or its hidden energy, and samples the picture. It wou
 view made by styling, or by painting over the canvas itself. The saved seed tells every card to someone
 who reads the browser's storage.
 
-**Other tests.** Nothing about the page itself is proved, nor its use of storage. Its tests read back
-the words, the figures and pixels of both canvases. They try reloads, two tabs, a tab that has fallen
-behind, a full disk, damaged saves and other editions', and compare what the keys read with what the
-pointer does. They check the labels that a screen reader is given and the sizes on a touch screen, but
-no real screen reader or phone has been tried. Many of those pin one seed's game, so they need new
-figures when the rules change. rules/referee.tests follows whole games of random moves and challenges,
-on generated seeds, and keeps its own books and records by the figures in this file. Others play whole
-games, to check that every style has its waves, and that reading your rival earns more than keeping to
-a founder's style. sound.tests checks which tones a contest asks for, but no test listens to them.
+**The picture.** The art can't use the Game or the page's state at all. It paints the main picture from
+a Scene (rules/scene.stet). So a mark that gives away your rival's card during a contest, or who it is at
+night, either doesn't compile or breaks the Scene's proof. That proof doesn't cover the other pairs' unshown
+cards by day, a rival's exact habits by day, or any secret after the payout, such as the cards to come. Today
+a Scene holds no cards. It does hold habits, of which the art draws only the style.
+
+**Other tests.** The page's tests read back the words, the figures and pixels of both canvases. They try
+reloads, two tabs, a tab that has fallen behind, a full disk, damaged saves and other editions', and
+compare what the keys read with what the pointer does. They check the labels that a screen reader is
+given and the sizes on a touch screen, but no real screen reader or phone has been tried. Many of those
+pin one seed's game, so they need new figures when the rules change. rules/referee.tests follows whole
+games of random moves and challenges, on generated seeds, and keeps its own books and records by the
+figures in this file. Others play whole games, to check that every style has its waves, and that reading
+your rival earns more than keeping to a founder's style. sound.tests checks which tones a contest asks
+for, but no test listens to them.
 
 ## Stet's parts
 
