@@ -10,12 +10,6 @@ played. Have as many calves as you can in twelve seasons.
 
 It's written in Stet, whose pages are experimental. It has only been tried in Chromium.
 
-## An open question
-
-**What should a challenger pay who can't afford the forfeit?** The forfeit is 5, but a stake can be all
-of an animal's energy, and nobody may leave a contest in debt. For now you pay what you have left after
-your stake, and your rival gains just that. So a challenger who stakes everything pays no forfeit.
-
 ## How to play
 
 - **A contest.** You and a rival each get a secret strength from 1 to 10, and stake 1 energy. Take
@@ -45,10 +39,11 @@ your stake, and your rival gains just that. So a challenger who stakes everythin
   animal anyway, and an unused one isn't carried over. It isn't a move when your habits are read, and
   both your records mark the contest.
 - **The forfeit.** If you lose the contest that you challenged for, by yielding or when horns meet, you
-  pay your rival 5 energy on top of your stake, or all that you have left if that's less. It's owed even
-  if you'd have drawn that animal anyway, and nobody pays it if you win or draw. It's paid at the payout,
-  and has no part in the limit on stakes, a rival's moves or the reading of your habits. The list to
-  challenge from warns of it, the Yield button counts it, and the words at the payout say what it was.
+  pay your rival 5 energy on top of your stake, or all that you have left if that's less, even if that's
+  nothing. It's owed even if you'd have drawn that animal anyway, and nobody pays it if you win or draw.
+  It's paid at the payout, and has no part in the limit on stakes, a rival's moves or the reading of your
+  habits. The list to challenge from warns of it, the Yield button counts it, and the words at the payout
+  say what it was.
 - **Calves** go to the 15 with the most energy, from five for the first to one for the fifteenth. A tie
   goes to the elder, and you're the eldest. The 35 calves replace everyone but you. A calf's habits may
   slip a notch from its parent's, and about one in ten is a throwback to a founder, so that a style can
@@ -85,6 +80,12 @@ make the same game of it. This is the fourth edition, which added the forfeit.
 When you change the rules, rules/editions.tests fails, and says how to start a new edition, and whether
 earlier saves can go on. Whatever else a new edition saves, it has to keep the number in `edition`,
 where older tabs look for it.
+
+## Limits
+
+- A crash of the browser can undo the last minute or so of play.
+- After a damaged save, each reload deals a new game until the first move.
+- On the smallest screens a headline can cover the back nests, and the results can need a sideways scroll.
 
 ## The rules that it keeps
 
