@@ -1,7 +1,7 @@
 // What's saved has to outlast a full disk, and a tab that has fallen behind. A tab misses the
 // others' saves while it's frozen, or in the browser's back/forward cache.
 import json
-import test_tabs { BrowserTab, css }
+import test_tabs { BrowserTab, css, open_tab, wait }
 import ./rules/game { Phase }
 import ./rules/habits { Style }
 import ./rules/journal { Journal }
@@ -59,6 +59,45 @@ test "a game that can't be saved goes on, and so does a new herd" {
   expect tab.texts(css("#you .energy")) == ["11 energy"]
 }
 
+fn your_energy(tab: BrowserTab) -> Text { tab.texts(css("#you .energy")).join("") }
+
+fn open_with_unsaved_charge() -> BrowserTab {
+  tab = open_game(0)
+  tab.set_storage_full(true)
+  choose(tab, "Charge")
+  tab.click("Dismiss")
+  tab.set_storage_full(false)
+  tab
+}
+
+test "after a failed save, a tab falls behind another tab's save, and its later steps are saved" {
+  set_time_limit(120s)
+  tab = open_with_unsaved_charge()
+  other = open_tab("/")
+  other.set_frame_rate(4)
+  choose(other, "Yield")
+  other.close()
+  tab.press("n")
+  expect headline(tab) == "You let Ginkgo's 2 scare off your 5!" and your_energy(tab) == "11 energy"
+  choose(tab, "Next contest")
+  tab.reload()
+  expect tab.texts(css("#rival strong")) == ["Cairn"] and your_energy(tab) == "14 energy"
+  tab.click("New herd")
+  choose(tab, "Start over")
+  dealt = tab.texts(css(".plate"))
+  tab.reload()
+  expect tab.texts(css(".plate")) == dealt and your_energy(tab) == "12 energy"
+}
+
+test "after a failed save, the next step saves both, even if the room was made by clearing the save" {
+  set_time_limit(120s)
+  tab = open_with_unsaved_charge()
+  if each(false, true) { tab.store(:local, "game", none) }
+  choose(tab, "Next contest")
+  tab.reload()
+  expect tab.texts(css("#rival strong")) == ["Cairn"] and your_energy(tab) == "18 energy"
+}
+
 // This game earns 22 calves. Its last two steps are "Hatch the eggs" and "See your legacy".
 fn open_last_night() -> BrowserTab {
   steps = play_until(5, Style.bully.founder, game => game.phase == :finished).1
@@ -87,6 +126,18 @@ test "the best score is the greatest of any whole game, in any tab, once it can 
   tab.click("Start over")
   tab.reload()
   expect tab.texts(css("#score")) == ["0 (best {max(other_best, 22)})"]
+}
+
+test "a best score that couldn't be saved is still saved after another tab has saved one" {
+  set_time_limit(120s)
+  other_best = each(10, 40)
+  tab = open_last_night()
+  tab.set_storage_full(true)
+  choose(tab, "Hatch the eggs")
+  tab.set_storage_full(false)
+  tab.store(:local, "best", "{other_best}")
+  tab.click("See your legacy")
+  expect tab.stored(:local, "best") == "{max(other_best, 22)}"
 }
 
 test "a game that's given up before its last eggs hatch sets no best score" {
