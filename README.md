@@ -62,6 +62,10 @@ The game is saved in your browser after every step, and all its tabs play the sa
 has fallen behind, a move only brings it up to date. A game counts toward your best score once its last
 eggs have hatched.
 
+If the browser refuses a save, the page says so and plays on. Once you've dismissed that, it doesn't say
+it again until the tab has saved or caught up. The unsaved steps are saved with the next one that can be.
+But if another tab has saved meanwhile, this one has fallen behind, and they're dropped.
+
 A save records the edition of the rules that it was played under, and is only replayed by rules that
 make the same game of it. This is the fourth edition, which added the forfeit.
 
@@ -147,7 +151,7 @@ compare what the keys read with what the pointer does. They check the labels tha
 given and the sizes on a touch screen, but no real screen reader or phone has been tried. Many of those
 pin one seed's game, so they need new figures when the rules change. rules/referee.tests follows whole
 games of random moves and challenges, on generated seeds, and keeps its own books and records by the
-figures in this file. Others play whole games, to check that every style has its waves, and that reading
+figures in this file. sharing.tests does the like for saving, as the storage fills and other tabs save. Others play whole games, to check that every style has its waves, and that reading
 your rival earns more than keeping to a founder's style. sound.tests checks which tones a contest asks
 for, but no test listens to them.
 

@@ -13,6 +13,9 @@ var first_journal = new_journal()
 live saved =
   storage.slot("game", @first_journal, from_text: journal.read, on.outside_change: resume())
 
+// What was in the storage when this tab last tried to save, and so is still there if that failed.
+var stored_at_last_save: Journal? = none
+
 live best = storage.slot("best", 0)
 
 pub live best_score = @best.value
@@ -51,30 +54,49 @@ pub fn start_over() {
 }
 
 // Returns false if another tab has saved since this one last heard, as it can while this one is
-// frozen. The player chose by an old screen, so nothing is changed, and `resume` shows the new one.
-// It also returns false for a later edition's save, which is never written over.
+// frozen or has steps that it couldn't save. The player chose by an old screen, so nothing is
+// changed, and `resume` shows the new one. It also returns false for a later edition's save, which
+// is never written over.
 fn save(next: Journal) -> Bool {
   look_for_later_edition()
   if @must_reload { return false }
   shown = @saved.value
-  @saved.change(newest => {
-    if newest != shown { return false }
-    newest = next
-    true
-  })
+  stored_before = replace(edit @stored_at_last_save, stored_journal())
+  if not @saved.has_failed {
+    return @saved.change(newest => {
+      if newest != shown { return false }
+      newest = next
+      true
+    })
+  }
+
+  // A slot whose save has failed takes nothing from other tabs, and once one of them has written,
+  // its `change` fails for good. Only `set` ends that, even if it just writes what's there.
+  if stored_journal() is some(newest) and newest != stored_before and newest != shown {
+    @saved.set(newest)
+    resume()
+    return false
+  }
+
+  @saved.set(next)
+  true
 }
 
-// This tab may not have heard when a later edition saved. Nor would `change` notice, if this tab's
-// last save failed, since it then starts from what wasn't saved.
+// This is none if nothing is stored, or it's damaged.
+fn stored_journal() -> Journal? { journal.read(try Storage.get(:local, "game")) }
+
+// This tab may not have heard when a later edition saved.
 pub fn look_for_later_edition() {
-  newest = journal.read(Storage.get(:local, "game") else return) else return
+  newest = stored_journal() else return
   if newest.edition > current_edition { @has_found_later_edition = true }
 }
 
-// This goes with every save of the game, so that it's tried again if it fails.
+// This goes with every save of the game, so that it's tried again if it fails. That takes `set`, as
+// it does in `save`.
 fn save_best() {
-  score = @current.final_score() else 0
-  @best.change(newest => newest = max(newest, score))
+  stored = Storage.get(:local, "best")?.to_int() else 0
+  score = max(max(stored, @best.value), @current.final_score() else 0)
+  if score > 0 { @best.set(score) }
 }
 
 // Without this, a reload before the first move would deal a new card.
