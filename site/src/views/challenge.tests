@@ -13,6 +13,7 @@ with test_tabs
 
 const unspent = "You still have this season's challenge."
 const spent = "You've spent this season's challenge."
+const under_way = "This contest is your challenge, so each loss includes the forfeit."
 
 fn status(tab: BrowserTab) -> Text { tab.texts(css("#challenge")).join("") }
 fn listed(tab: BrowserTab) -> List<Text> { tab.texts(css("#leaders .opens-record")) }
@@ -168,6 +169,43 @@ test "with too little for the whole forfeit, the page gives what you really lose
   choose(tab, move)
   expect payout(tab) == told and tab.texts(css("#you .energy")) == ["0 energy"]
   expect last_line(tab, "You").contains("| lost 3 |")
+}
+
+fn costs(tab: BrowserTab) -> List<Text> { tab.texts(css(".move small")) }
+
+// The proud founder's first season, in which the payout at this hour is followed by a challenge.
+fn challenging(seed: Int, hour: Hour, name: Str) -> List<Step> {
+  (game, steps) = after_payout(seed, hour)
+  steps + [Step.challenge(seat_of(game, name))]
+}
+
+test "in a challenge each move gives its whole loss, and in the next contest none has a forfeit" {
+  set_time_limit(120s)
+  tab = open_after(:morning)
+  challenge(tab, "Moss")
+  expect tab.texts(css(".energy")) == ["20 energy", "23 energy"]
+  expect costs(tab)
+    == ["lose 6", "no threat yet", "stake 3, lose 8", "stake 6, lose 11", "stake 12, lose 17"]
+  expect status(tab) == under_way
+  choose(tab, "Paw")
+  expect costs(tab) == ["lose 11", "match 12, lose 17", "too late", "too late", "too late"]
+  choose(tab, "Yield")
+  expect tab.texts(css(".energy")) == ["9 energy", "36 energy"] and status(tab) == spent
+  choose(tab, "Next contest")
+  expect costs(tab)[0] == "lose 1" and costs(tab).count(it => it.contains("lose")) == 1
+  expect not tab.has_text(css(".contest"), "forfeit")
+}
+
+test "a move's loss counts only as much of the forfeit as you could pay" {
+  set_time_limit(120s)
+  tab = open_game(11, steps: challenging(11, :morning, "Bracken"))
+  expect tab.texts(css(".energy")) == ["15 energy", "16 energy"]
+  expect costs(tab)
+    == ["lose 6", "no threat yet", "stake 3, lose 8", "stake 6, lose 11", "stake 12, lose 15"]
+  choose(tab, "Charge")
+  expect payout(tab).starts_with("You lose 15 energy")
+  broke = open_game(14, steps: challenging(14, :dawn, "Dune"), browser: "other")
+  expect costs(broke)[..2] == ["lose 3", "match 3, lose 3"]
 }
 
 // The game at its first hatching, after a challenge.
