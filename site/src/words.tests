@@ -1,3 +1,8 @@
+import ./rules/game { Step }
+import ./rules/herd { you }
+import ./rules/players { play_until }
+import ./rules/season { Hour }
+
 fn after(seed: Int, moves: [Move]) -> Game {
   var game = Game(seed)
   for move in moves {
@@ -44,4 +49,40 @@ test "a line says who made each move, whichever of them opened" {
   expect story(line, "Yew", "You") == "You bellowed, Yew pawed, you charged, Yew locked horns"
   expect story(line, "You", "Yew") == "Yew bellowed, you pawed, Yew charged, you locked horns"
   expect [14, 0, -12].map(outcome) == ["won 14", "no change", "lost 12"]
+}
+
+// The loss that a button gives. One that gives only a stake is taken at its word.
+fn loss_given(game: Game, move: Move) -> Int? { move_cost(game, move).cut_last(' ').1?.to_int() }
+
+// Tries every way to play the rest of the contest.
+fn expect_true_losses(game: Game) {
+  for move in Move.all.filter(it => game.contest().allows(it)) {
+    var played = game
+    expect played.step(:play(move))
+    played.catch_up()
+
+    // If the rival has made a greater threat, yielding to it loses at this move's stake.
+    if played.phase == :dueling {
+      expect_true_losses(played)
+      expect played.step(:play(:yield))
+      played.catch_up()
+    }
+
+    if played.contest().winner() == played.season.round.your_side().other() {
+      expect loss_given(game, move) == game.energy()[you] - played.energy()[you]
+    }
+  }
+}
+
+test "the loss that a button gives is what's lost at that stake" (seed: u32, style: Style) {
+  for hour in [Hour.dawn, Hour.morning, Hour.afternoon] {
+    (paid, _) =
+      play_until(seed, style.founder, it => it.season.hour == hour and it.phase == :settled)
+    for step in paid.challengeable().map(seat => Step.challenge(seat)) + [Step.go_on] {
+      var game = copy paid
+      expect game.step(step)
+      game.catch_up()
+      if game.phase == :dueling { expect_true_losses(game) }
+    }
+  }
 }
