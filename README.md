@@ -42,8 +42,9 @@ It's written in Stet, whose pages are experimental. It has only been tried in Ch
   pay your rival 5 energy on top of your stake, or all that you have left if that's less, even if that's
   nothing. It's owed even if you'd have drawn that animal anyway, and nobody pays it if you win or draw.
   It's paid at the payout, and has no part in the limit on stakes, a rival's moves or the reading of your
-  habits. The list to challenge from warns of it, the Yield button counts it, and the words at the payout
-  say what it was.
+  habits. The list to challenge from warns of it, and the words at the payout say what it was. During a
+  challenge, each move that you may make gives all that you'd lose at its stake, with the forfeit that
+  you'd really pay, and a line under the buttons says so.
 - **Calves** go to the 15 with the most energy, from five for the first to one for the fifteenth. A tie
   goes to the elder, and you're the eldest. The 35 calves replace everyone but you. A calf's habits may
   slip a notch from its parent's, and about one in ten is a throwback to a founder, so that a style can
@@ -113,7 +114,8 @@ to the page. What the page then shows or stores is only tested.
 | A record keeps secrets | A record tells nothing of a card that wasn't shown, beyond what the moves and the outcome tell. Of a round that hasn't been paid out, it tells only the pair of the card that you hold. During the night's contest there's no record but yours. | That a record that's open then closes. |
 | You have one challenge a season | It's allowed just after the first three payouts, against an animal that has more energy in the standings, while it's unspent. The list has just those animals, in the standings' order. No season has two, each starts with one, and it isn't among the moves that your habits are read from. | The list's other columns, and the words that say whether you still have it. |
 | Until its payout, a challenge changes only who meets whom | The round comes from the same draw, with the chosen animal and the drawn rival in each other's places, and nobody else moved. The hands, the energy going into the round and the random numbers to come are the same. The rules above hold of that round as of any other. | |
-| A lost challenge costs a forfeit | If you lose a challenge, however you lose, the payout takes 5 more from you and gives it to your rival, or all that you have left if that's less. No other contest has a forfeit, and no other animal's energy is touched by one. | The words in the list, on the Yield button, at the payout and in How to play. |
+| A lost challenge costs a forfeit | If you lose a challenge, however you lose, the payout takes 5 more from you and gives it to your rival, or all that you have left if that's less. No other contest has a forfeit, and no other animal's energy is touched by one. | The words in the list, at the payout and in How to play. |
+| A button's loss is what you lose | The stake that the page is given for a move is the one that the move leaves you with. If you then lose at that stake, the payout takes just the loss that the page was given for it. | That each button shows its own move's figures. |
 | A forfeit only moves energy | After any contest of yours, you and your rival have just the ferns more between you, and each of your records gives the real change in that animal's energy. | |
 | The rival's card is secret | When the page asks for the rival's card, it gets none until the contest is over, and the right one after the payout. | That the markup and the sounds give no other sign of it. |
 | At night the rival's style is hidden | When the page asks who is in a pair, it gets nobody during the night's contest, and the right animal at other times. | That the words and the standings show no name or color. |

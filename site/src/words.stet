@@ -26,20 +26,16 @@ pub fn rival_name(game: Game) -> Text { game.rival()?.name else "A stranger" }
 // What a move would cost the player, or why they can't make it.
 pub fn move_cost(game: Game, move: Move) -> Text {
   (round, standoff) = (game.season.round, game.contest().standoff())
-  if move == :yield {
-    return "lose {round.your_fighter().stake + round.forfeit_if_lost()}"
+  if not standoff.allows(move) {
+    stage = move.threat else return "no threat yet"
+    return if Int(stage) <= Int(standoff.stage) { "too late" } else { "limit is {standoff.limit}" }
   }
 
-  stage = move.threat else {
-    return if standoff.allows(move) {
-      "match {standoff.stake_at(standoff.stage)}"
-    } else {
-      "no threat yet"
-    }
-  }
-
-  if standoff.allows(move) { return "stake {standoff.stake_at(stage)}" }
-  if Int(stage) <= Int(standoff.stage) { "too late" } else { "limit is {standoff.limit}" }
+  stake = round.stake_after(move)
+  loss = "lose {round.loss_at(stake)}"
+  if move == :yield { return loss }
+  staked = "{if move == :lock_horns { "match" } else { "stake" }} {stake}"
+  if round.is_challenge { "{staked}, {loss}" } else { staked }
 }
 
 // The latest thing to happen in a contest that hasn't been paid out.
@@ -133,6 +129,10 @@ pub fn forfeit_warning() -> Text {
 }
 
 pub fn challenge_status(game: Game) -> Str {
+  if game.phase == :dueling and game.season.round.is_challenge {
+    return "This contest is your challenge, so each loss includes the forfeit."
+  }
+
   if not game.season.has_challenge() { return "You've spent this season's challenge." }
   if game.season.hour is :dusk | :night { return "It's too late to use this season's challenge." }
   if game.is_time_to_challenge() and game.challengeable().is_empty() {

@@ -241,8 +241,43 @@ internal fn Round.move_rival(edit self, herd: Herd) {
 pub fn Round.forfeit_if_lost(self) -> Int {
   claim result == if @is_challenge { min(5, @energy[you] - @your_fighter().stake) } else { 0 }
 
-  fighter = @your_fighter()
-  if @is_challenge { min(full_forfeit, fighter.energy - fighter.stake) } else { 0 }
+  @forfeit_at(@your_fighter().stake)
+}
+
+fn Round.forfeit_at(self, stake: Int) -> Int {
+  if @is_challenge { min(full_forfeit, @your_fighter().energy - stake) } else { 0 }
+}
+
+// What the player would have at stake after a move that they may make now.
+pub fn Round.stake_after(self, move: Move) -> Int {
+  claim if @is_your_turn() and @yours.contest.allows(move) {
+    result == @contest_after(move).fighter(@your_side()).stake
+  }
+
+  standoff = @yours.contest.standoff()
+  if move == :yield {
+    @your_fighter().stake
+  } else {
+    standoff.stake_at(move.threat else standoff.stage)
+  }
+}
+
+spec fn Round.contest_after(self, move: Move) -> Contest {
+  var contest = @yours.contest
+  _ = contest.play(move)
+  contest
+}
+
+// All that the player would lose, with any forfeit, if they lost at this stake.
+pub fn Round.loss_at(self, stake: Int) -> Int { stake + @forfeit_at(stake) }
+
+// However the round goes on, a loss that was given beforehand is just what the payout takes.
+pub proof fn loses_what_was_given(before: Round, end: Round, ferns: u8) {
+  require end.energy == before.energy and end.is_challenge == before.is_challenge
+  require end.yours.contest.winner() == end.your_side().other()
+  claim if end.energy_after(ferns) returns left {
+    left[you] == before.energy[you] - before.loss_at(end.your_fighter().stake)
+  }
 }
 
 // The energy that one side of one of this round's contests gains or loses, with any forfeit.

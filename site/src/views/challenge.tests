@@ -52,14 +52,14 @@ test "the list has those ahead of you, and you can read their records and back o
   expect crossed_off(tab, row) == ["7–8", "9–10"]
 }
 
-fn expect_same_after_reload(tab: BrowserTab) {
+fn expect_same_after_reload(tab: BrowserTab, told: Str) {
   open_record(tab, "You")
   before = (tab.texts(css("header, .contest")), record_lines(tab))
   tab.reload()
   open_record(tab, "You")
   expect (tab.texts(css("header, .contest")), record_lines(tab)) == before
   tab.click("Close")
-  expect status(tab) == spent
+  expect status(tab) == told
 }
 
 fn last_line(tab: BrowserTab, name: Str) -> Text {
@@ -78,11 +78,11 @@ test "a challenge of Gorse, from the second edition's save, is played, recorded 
   expect headline(tab) == "You go first." and tab.texts(css("#rival strong")) == ["Gorse"]
   expect crossed_off(tab, "#rival") == ["7–8", "9–10"]
   expect tab.texts(css(".energy")) == ["20 energy", "34 energy"] and yield_cost(tab) == "lose 6"
-  expect_same_after_reload(tab)
+  expect_same_after_reload(tab, under_way)
   choose(tab, "Charge")
   expect headline(tab) == "Your 7 beats Gorse's 4!" and tab.is_visible("You're 1st of 36")
   expect tab.texts(css(".energy")) == ["34 energy", "22 energy"]
-  expect_same_after_reload(tab)
+  expect_same_after_reload(tab, spent)
   clash = "You charged, Gorse locked horns"
   expect last_line(tab, "You") == "Afternoon (challenge) | Gorse | {clash} | won 14 | 7"
   expect last_line(tab, "Gorse") == "Afternoon (challenge) | You | {clash} | lost 12 | 4"
@@ -117,7 +117,7 @@ test "a challenge of Sedge is lost when horns meet, and a reload brings back the
   expect payout(tab) == "You lose 17 energy, of which 5 is the forfeit."
   expect tab.texts(css(".energy")) == ["3 energy", "48 energy"]
   expect tab.is_visible("You're 35th of 36")
-  expect_same_after_reload(tab)
+  expect_same_after_reload(tab, spent)
   clash = "You charged, Sedge locked horns"
   expect last_line(tab, "You") == "Afternoon (challenge) | Sedge | {clash} | lost 17 | 7"
   expect last_line(tab, "Sedge") == "Afternoon (challenge) | You | {clash} | won 19 | 8"
@@ -206,6 +206,24 @@ test "a move's loss counts only as much of the forfeit as you could pay" {
   expect payout(tab).starts_with("You lose 15 energy")
   broke = open_game(14, steps: challenging(14, :dawn, "Dune"), browser: "other")
   expect costs(broke)[..2] == ["lose 3", "match 3, lose 3"]
+}
+
+test "on a phone, nothing on a challenge's buttons is cut off, and all are in view with the cards" {
+  set_time_limit(120s)
+  (width, height) = each((360, 740), (568, 320))
+  steps =
+    challenging(0, :morning, "Moss") + (if each(false, true) { [Step.play(:paw)] } else { [] })
+  tab = if each(true, false) { open_on_phone(0, steps) } else { open_game(0, steps: steps) }
+  tab.resize(width, height)
+  expect not tab.overflows_horizontally(css("html, .move, .move small"))
+  buttons = tab.bounding_boxes(css(".move"))
+  for i, cost in tab.bounding_boxes(css(".move small")) {
+    // The move's name is centered with its cost, so it fits too if that leaves room below.
+    expect cost.y + cost.height < buttons[i].y + buttons[i].height
+  }
+
+  boxes = tab.bounding_boxes(css(".strength, .move, #challenge"))
+  expect boxes.size == 8 and boxes.all(box => box.y >= 0.0 and box.y + box.height <= F64(height))
 }
 
 // The game at its first hatching, after a challenge.
@@ -309,7 +327,7 @@ test "the list closes when another tab takes the challenge" {
   other = open_tab("/")
   other.set_frame_rate(4)
   challenge(other, "Gorse")
-  expect tab.count(css("dialog")) == 0 and status(tab) == spent
+  expect tab.count(css("dialog")) == 0 and status(tab) == under_way
   expect tab.texts(css(".plate")) == other.texts(css(".plate"))
 }
 

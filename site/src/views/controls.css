@@ -11,6 +11,9 @@ button { height: 3.5rem; font-size: 1.05rem; font-weight: 700 }
 .move:hover:enabled { filter: brightness(1.12) }
 .move:disabled { opacity: 1; background: #1d1714; color: #85786e; box-shadow: none }
 
+/* A stake and a loss may need a line each, and balancing breaks them at the comma. */
+.in-challenge small { line-height: 1.1; white-space: normal; text-wrap: balance }
+
 @media (max-width: 40rem) {
   p { min-height: 5.6rem }
   p strong { font-size: 1.1rem }
@@ -25,5 +28,7 @@ button { height: 3.5rem; font-size: 1.05rem; font-weight: 700 }
   p strong { font-size: 1.05rem }
   button { height: 2.9rem; font-size: 0.95rem }
   .move { flex-basis: 0; padding-inline: 0 }
+  .in-challenge { line-height: 1.1 }
+  .in-challenge small { font-size: 0.75rem }
   #challenge { font-size: 0.75rem; line-height: 1.3 }
 }

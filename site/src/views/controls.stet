@@ -58,6 +58,7 @@ pub view Controls() {
 view MoveButton(move: Move) {
   <button
     class="move {move.name}"
+    class.in-challenge={play.current.season.round.is_challenge}
     aria-label={words.move_name(move)}
     aria-describedby="cost-{move.name}"
     disabled={not play.can_play(move)}
