@@ -1,5 +1,6 @@
 // A payout or a hatching comes by itself, so it has to leave the player where they are.
 import test_tabs { BrowserTab, css, role, wait }
+import ./rules/game { Step }
 import ./rules/players { after_payout }
 import ./visits { open_game, open_on_phone }
 
@@ -37,4 +38,50 @@ test "on a phone, the family chart stays in view through a payout or a hatching"
   wait(2100ms)
   expect 0.0 < before < 800.0 and top_of(tab, "#chart") == before
   expect tab.is_focused(if is_hatching { "Next season" } else { "Next contest" })
+}
+
+type Turn = day_payout | night_payout | hatching
+
+// Opens the game, and presses the key that brings this on a moment later.
+fn bring_on(turn: Turn, width: Int, height: Int) -> BrowserTab {
+  (steps, key) = match turn {
+    :day_payout => (List<Step>(), "c")
+    :night_payout => (after_payout(0, :dusk).1 + [Step.go_on], "y")
+    :hatching => (after_payout(0, :night).1, "n")
+  }
+
+  tab = open_game(0, steps: steps)
+  tab.set_frame_rate(1)
+  tab.resize(width, height)
+  tab.press(key)
+  tab
+}
+
+// A bar is known by its place, since its animal and its label can change at a payout.
+fn focused(tab: BrowserTab) -> Text {
+  tab.attribute(css(":focus"), "id") else tab.name_of(css(":focus"))
+}
+
+test "whatever Tab can reach keeps the focus through any payout or hatching" {
+  set_time_limit(120s)
+  tab = bring_on(Turn.all[each(0..Turn.all.size)], 1280, 800)
+  tab.focus("How to play")
+  for _ in 0..each(0..5) { tab.press("tab") }
+  before = focused(tab)
+  wait(2100ms)
+  expect tab.is_enabled(css(".buttons .primary")) and focused(tab) == before
+}
+
+test "wherever the page is scrolled to, no payout or hatching scrolls it" {
+  set_time_limit(120s)
+  (width, height) = each((390, 640), (1280, 540))
+  tab = bring_on(Turn.all[each(0..Turn.all.size)], width, height)
+  tab.scroll_by(css("h1"), 0.0, each(0.0, 700.0, 2000.0))
+  before = tab.bounding_boxes(css("h1, #standings, #chart"))
+  wait(2100ms)
+  after = tab.bounding_boxes(css("h1, #standings, #chart"))
+
+  // A panel may change its height. Then the browser holds still a part that's in view.
+  expect tab.is_focused(css(".buttons .primary"))
+  expect any i in 0..before.size { (after[i].y - before[i].y).abs() < 1.0 }
 }
