@@ -58,6 +58,8 @@ It's written in Stet, whose pages are experimental. It has only been tried in Ch
   click or Enter opens a bar's record.
 - **On a phone** the bars are wide enough for a finger, and have names. In a small picture, only your own
   nest has its name. On any screen, the list of results scrolls to your row, and the page stays put.
+- **A payout or a hatching** doesn't scroll the page, or take the focus from anything that you can still
+  use. If nothing has the focus, the button that goes on takes it.
 
 The game is saved in your browser after every step, and all its tabs play the same one. In a tab that
 has fallen behind, a move only brings it up to date. A game counts toward your best score once its last

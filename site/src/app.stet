@@ -34,14 +34,14 @@ view Page() {
         </p>
       }
       <section class="panel contest" aria-label="The contest"><Ring/><Controls/></section>
-      <aside>
-        if play.current.is_season_over() {
-          <Results/>
-        } else {
-          <RivalNotes/>
-          <Standings/>
-        }
-      </aside>
+
+      // The whole aside is replaced. If its panels went one by one, the browser would scroll the
+      // page to hold the last of them still.
+      if play.current.is_season_over() {
+        <aside><Results/></aside>
+      } else {
+        <aside><RivalNotes/><Standings/></aside>
+      }
       <FamilyChart/>
       <RecordSheet/>
     }

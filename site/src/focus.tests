@@ -77,11 +77,31 @@ test "wherever the page is scrolled to, no payout or hatching scrolls it" {
   (width, height) = each((390, 640), (1280, 540))
   tab = bring_on(Turn.all[each(0..Turn.all.size)], width, height)
   tab.scroll_by(css("h1"), 0.0, each(0.0, 700.0, 2000.0))
-  before = tab.bounding_boxes(css("h1, #standings, #chart"))
+  before = tab.bounding_boxes(css("h1, aside, #standings, #chart"))
   wait(2100ms)
-  after = tab.bounding_boxes(css("h1, #standings, #chart"))
+  after = tab.bounding_boxes(css("h1, aside, #standings, #chart"))
 
   // A panel may change its height. Then the browser holds still a part that's in view.
   expect tab.is_focused(css(".buttons .primary"))
   expect any i in 0..before.size { (after[i].y - before[i].y).abs() < 1.0 }
+}
+
+test "a hatching that takes away the focused bar doesn't scroll the page" {
+  tab = open_game(0, steps: after_payout(0, :night).1)
+  tab.resize(390, 640)
+  tab.scroll_by(css("h1"), 0.0, 600.0)
+  tab.focus(css("#place-4"))
+  before = top_of(tab, "aside")
+  tab.press("n")
+  wait(1100ms)
+  expect before < 0.0 and (top_of(tab, "aside") - before).abs() < 1.0
+  expect tab.is_focused("Next season")
+}
+
+test "a stranger's bar keeps the focus at the night's payout, and then opens a record" {
+  tab = open_game(0, steps: after_payout(0, :dusk).1 + [Step.go_on])
+  tab.press_in(css("#place-0"), "y")
+  wait(2100ms)
+  tab.press("enter")
+  expect tab.is_visible(css("#record"))
 }

@@ -1,4 +1,5 @@
 // What has just happened, and the buttons for what the player can do about it.
+import browser
 import ../lore
 import ../play
 import ../rules/contest { Move }
@@ -71,12 +72,23 @@ view MoveButton(move: Move) {
   </button>
 }
 
+// When a focused button is removed, the focus falls to the page as a whole.
+fn is_focus_free() -> Bool { document.active_element?.matches("body, main") else true }
+
 view GoOn(label: Str) {
+  // `autofocus` would take the focus from anything, and scroll the page to this button.
+  task take_free_focus {
+    run while not play.is_busy
+
+    await next_draw()
+    if is_focus_free() { document.element("button#go-on").focus(prevent_scroll: true) }
+  }
+
   <button
+    id="go-on"
     class="primary"
     disabled={play.is_busy}
     aria-describedby={if play.current.is_season_over() { none } else { "challenge" }}
-    autofocus={not play.is_busy}
     on.click={play.take_step(:go_on)}
   >
     {label}

@@ -1,4 +1,5 @@
 // The race for calves, as a bar for each animal's energy, which opens its record.
+import browser
 import widgets/list_keys
 import ../lore
 import ../play
@@ -12,6 +13,11 @@ fn focus_by_key(event: KeyEvent, from: Size) {
   event.prevent_default()
   place = list_keys.item_after(move, from, herd_size, :stop, _ => true) else return
   Window.focus("place-{place}")
+}
+
+// At the night's payout a bar gets its button back, and hands it the focus if it has that.
+fn take_focus_from_bar(button: HTMLButtonElement) {
+  if button.matches("li:focus > *") { button.focus(prevent_scroll: true) }
 }
 
 pub view Standings() {
@@ -46,7 +52,7 @@ pub view Standings() {
           id={if is_known { none } else { "place-{place}" }}
           aria-label={if is_known { none } else { label }}
           data-tip={label}
-          tabindex={if is_known { none } else { stop }}
+          tabindex={if is_known { -1 } else { stop }}
           on.focusin={@focused_place = place}
           on.keydown={focus_by_key(event, place)}
         >
@@ -59,6 +65,7 @@ pub view Standings() {
               aria-describedby="standings-hint"
               data-tip={label}
               tabindex={stop}
+              on.mount={take_focus_from_bar(element)}
               on.click={record_sheet.open(seat)}
             >
               <i
