@@ -1,6 +1,8 @@
 import test_tabs { BrowserTab, css, wait }
 import ../art/coat { style_color }
 import ../art/color { hex, ink, ivory }
+import ../rules/contest { Move }
+import ../rules/game { Game, Step }
 import ../rules/players { play_until }
 import ../visits { choose, looks_like, open_game, pixel }
 
@@ -68,4 +70,44 @@ test "pointing at a calf lights up its own ancestors, and nobody else" {
     expect lit == [seat]
     ancestor = if seat == 0 { seat } else { game.generations[column].animals[seat].parent }
   }
+}
+
+// The steps up to the second hatching, for a player who makes the first of these moves that's
+// allowed.
+fn two_seasons(seed: Int, moves: [Move]) -> List<Step> {
+  var game = Game(seed), steps = List<Step>()
+  while game.generations.size < 3 {
+    step = if moves.first_where(it => game.contest().allows(it)) is some(move) {
+      Step.play(move)
+    } else {
+      Step.go_on
+    }
+
+    expect game.step(step)
+    steps.push(step)
+    game.catch_up()
+  }
+
+  steps
+}
+
+fn expect_steady_caption(tab: BrowserTab, column: Int, row: Int, caption: Str) {
+  chart = tab.bounding_box(css("#chart"))
+  (x, y) = position(tab, column, row)
+  for nudge in [0.0, -1.0, 1.0] {
+    tab.point_at(css("#chart"), x + nudge, y)
+    expect tab.bounding_box(css("#chart")) == chart and tab.texts(css("#family p")) == [caption]
+  }
+}
+
+test "a long caption doesn't move the chart from under the pointer" {
+  tab = open_game(16, steps: two_seasons(16, [:charge, :paw, :bellow, :lock_horns]))
+  tab.resize(960, 1100)
+  expect_steady_caption(tab, 2, 12, "Granite, coward. Your descendant, by Rowan, and a throwback.")
+}
+
+test "another generation's counts don't move the chart from under the pointer" {
+  tab = open_game(0, steps: two_seasons(0, [:yield]))
+  tab.resize(900, 1100)
+  expect_steady_caption(tab, 0, 10, "Holly, coward. One of the founders.")
 }
