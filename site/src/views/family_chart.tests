@@ -3,6 +3,7 @@ import ../art/coat { style_color }
 import ../art/color { hex, ink, ivory }
 import ../rules/contest { Move }
 import ../rules/game { Game, Step }
+import ../rules/herd { Herd }
 import ../rules/players { play_until }
 import ../visits { choose, looks_like, open_game, pixel }
 
@@ -110,4 +111,72 @@ test "another generation's counts don't move the chart from under the pointer" {
   tab = open_game(0, steps: two_seasons(0, [:yield]))
   tab.resize(900, 1100)
   expect_steady_caption(tab, 0, 10, "Holly, coward. One of the founders.")
+}
+
+// The dots whose captions are longest and shortest, and those whose counts have the most and the
+// fewest digits.
+fn extreme_dots(generations: [Herd]) -> List<Spot> {
+  var dots = List<(Spot, Int, Int)>()
+  for column, members in lay_out(generations) {
+    herd = generations[column]
+    digits = (Style.all.count(kind => herd.count(kind) > 9) + Int(herd.kin_count() > 9))
+    for row, member in members {
+      dots.push(
+        (Spot { column, row }, lore.introduction(generations, column, member.seat).size, digits)
+      )
+    }
+  }
+
+  by_caption = dots.sorted_by(dot => dot.1)
+  by_digits = dots.sorted_by(dot => dot.2)
+  last = dots.size - 1
+  [by_caption[last].0, by_caption[0].0, by_digits[last].0, by_digits[0].0]
+}
+
+fn expect_whole_caption(tab: BrowserTab) {
+  caption = tab.bounding_box(css("#family p"))
+  expect not tab.overflows_horizontally(css("#family p, #family .top"))
+  expect tab.bounding_boxes(css("#family h2, #family ul, #chart"))
+    .all(it => not it.overlaps(caption))
+}
+
+test "at any width, choosing a dot leaves the chart still, and its whole caption can be read" {
+  set_time_limit(120s)
+  (game, steps) = play_until(16, Style.bully.founder, it => it.phase == :finished)
+  dots = extreme_dots(game.generations)
+  tab = open_game(16, steps: steps)
+  tab.set_frame_rate(1)
+  narrowest = 320 + 280 * each(0..4)
+  for width in narrowest..narrowest + 280 by 20 {
+    tab.resize(width, 1400)
+    tab.hover(css("h1"))
+    chart = tab.bounding_box(css("#chart"))
+    for dot in dots {
+      tab.point_at(
+        css("#chart"),
+        chart.width * (F64(dot.column) + 0.5) / 13.0,
+        6.0 * F64(dot.row) + 3.0,
+      )
+      expect tab.bounding_box(css("#chart")) == chart
+      expect_whole_caption(tab)
+    }
+  }
+}
+
+test "a finger and the keys leave the chart still too, at the foot of the smallest phone's page" {
+  set_time_limit(120s)
+  (game, steps) = play_until(16, Style.bully.founder, it => it.phase == :finished)
+  tab = visits.open_on_phone(16, steps, width: 320, height: 568)
+  tab.scroll_by(css("h1"), 0.0, 2000.0)
+  chart = tab.bounding_box(css("#chart"))
+  for dot in extreme_dots(game.generations) {
+    (x, y) = position(tab, dot.column, dot.row)
+    tab.finger_down(css("#chart"), x, y)
+    tab.finger_up()
+    for key in ["down", "left", "end"] {
+      expect tab.bounding_box(css("#chart")) == chart
+      expect_whole_caption(tab)
+      tab.press(key)
+    }
+  }
 }
