@@ -54,8 +54,8 @@ It's written in Stet, whose pages are experimental. It has only been tried in Ch
   take the nearest founder's that's there, and a tie goes in the order bully, coward, proud, stubborn.
   With no founder there, you take the nearest to last season's.
 - **The family chart** has every animal that has lived. Point at one to trace its line, or Tab to the
-  chart and use the arrow keys. The bars of the standings can be read in the same two ways, and a
-  click or Enter opens a bar's record.
+  chart and use the arrow keys. It stays still as you do, since it keeps room for the longest caption. The
+  bars of the standings can be read in the same two ways, and a click or Enter opens a bar's record.
 - **On a phone** the bars are wide enough for a finger, and have names. In a small picture, only your own
   nest has its name. On any screen, the list of results scrolls to your row, and the page stays put.
 - **A payout or a hatching** doesn't scroll the page, or take the focus from anything that you can still

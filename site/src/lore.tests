@@ -42,3 +42,12 @@ test "a pedigree tells of kinship and of throwbacks" {
   expect pedigree(founding, 1, Animal { ..calf, is_throwback: true })
     == "Calf of {parent}, and a throwback"
 }
+
+test "no introduction is longer than the one that the family chart keeps room for" (seed: u32) {
+  generations = play_until(seed, Style.bully.founder, it => it.season.number == 4).0.generations
+  for i, herd in generations {
+    for seat in 0..herd.animals.size {
+      expect introduction(generations, i, Seat(seat)).size <= longest_introduction.size
+    }
+  }
+}

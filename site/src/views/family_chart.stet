@@ -67,16 +67,23 @@ pub view FamilyChart() {
   <section class="panel padded" id="family" aria-label="Family chart">
     <div class="top">
       <h2>"Family chart"</h2>
-      <p class="muted">
-        if @picked is some(spot) {
-          {lore.introduction(@generations, spot.column, @columns[spot.column][spot.row].seat)}
-        } else {
-          "Each dot is an animal. Point, or use the arrow keys."
-        }
-      </p>
+      <div class="caption" data-longest={lore.longest_introduction}>
+        <p class="muted">
+          if @picked is some(spot) {
+            {lore.introduction(@generations, spot.column, @columns[spot.column][spot.row].seat)}
+          } else {
+            "Each dot is an animal. Point, or use the arrow keys."
+          }
+        </p>
+      </div>
       <ul>
-        for kind in Style.all { <li><StyleName kind={kind}/>" {@herd.count(kind)}"</li> }
-        <li><b class="style-name yours">"Your kin"</b>" {@herd.kin_count()}"</li>
+        for kind in Style.all {
+          <li><StyleName kind={kind}/>" " <span class="count">"{@herd.count(kind)}"</span></li>
+        }
+        <li>
+          <b class="style-name yours">"Your kin"</b>" "
+          <span class="count">"{@herd.kin_count()}"</span>
+        </li>
       </ul>
     </div>
     <canvas

@@ -148,8 +148,8 @@ test "at any width, choosing a dot leaves the chart still, and its whole caption
   tab.set_frame_rate(1)
   narrowest = 320 + 280 * each(0..4)
   for width in narrowest..narrowest + 280 by 20 {
-    tab.resize(width, 1400)
     tab.hover(css("h1"))
+    tab.resize(width, 1400)
     chart = tab.bounding_box(css("#chart"))
     for dot in dots {
       tab.point_at(
@@ -179,4 +179,11 @@ test "a finger and the keys leave the chart still too, at the foot of the smalle
       tab.press(key)
     }
   }
+}
+
+test "on a phone held sideways, Tab brings the caption into view with the chart" {
+  tab = visits.open_on_phone(0, [], width: 568, height: 320)
+  tab.press_in(css("#place-0"), "tab")
+  expect tab.is_focused(css("#chart"))
+  expect tab.bounding_boxes(css("#family p, #chart")).all(it => 0.0 <= it.y <= 320.0 - it.height)
 }
