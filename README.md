@@ -7,6 +7,7 @@ played. Have as many calves as you can in twelve seasons.
     stet run --watch    # serves the page at http://127.0.0.1:8080
     stet prove          # proves the claims
     stet test           # runs the tests, which need Chromium
+    stet test --scripts # also checks high contrast, which needs Python 3
 
 It's written in Stet, whose pages are experimental. It has only been tried in Chromium.
 
@@ -60,6 +61,9 @@ It's written in Stet, whose pages are experimental. It has only been tried in Ch
   nest has its name. On any screen, the list of results scrolls to your row, and the page stays put.
 - **A payout or a hatching** doesn't scroll the page, or take the focus from anything that you can still
   use. If nothing has the focus, the button that goes on takes it.
+- **In high contrast,** dark or light, the words and the buttons take your theme's colors. Whatever tells
+  something by its color or its size keeps its own color, inside an edge in your theme's. That's the bars,
+  the grid of usual moves, its key, the styles' names and the ending's eggs. The chart keeps its dark ground.
 
 The game is saved in your browser after every step, and all its tabs play the same one. In a tab that
 has fallen behind, a move only brings it up to date. A game counts toward your best score once its last

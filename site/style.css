@@ -48,6 +48,13 @@ button.primary { background: var(--amber); color: #2b1d16 }
 .paw { background: #f0a543; color: #2b1d16 }
 .charge { background: #b93a2c; color: var(--ivory) }
 
+/* A swatch tells something by its color or its size. So in high contrast it keeps its color, and
+   has an edge to show it on any ground. A style's name is the key to the others, and becomes one. */
+@media (forced-colors: active) {
+  .swatch, .style-name { forced-color-adjust: none; outline: 1px solid CanvasText }
+  .style-name { background: var(--frill); color: #2b1d16; box-shadow: 0 0 0 2px var(--frill); outline-offset: 2px }
+}
+
 @media (max-width: 56rem) {
   main { grid-template-columns: minmax(0, 1fr); padding: 0.5rem }
 }

@@ -32,3 +32,5 @@ button { height: 3.5rem; font-size: 1.05rem; font-weight: 700 }
   .in-challenge small { font-size: 0.75rem }
   #challenge { font-size: 0.75rem; line-height: 1.3 }
 }
+
+@media (forced-colors: active) { .move { border: 1px solid } }

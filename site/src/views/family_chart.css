@@ -17,3 +17,9 @@ ol li { flex: 1; min-width: 0; color: var(--muted-foreground); font-size: 0.75re
 ol .shown { color: var(--amber); font-weight: 700 }
 
 @media (max-width: 56rem) { ol span { display: none } }
+
+@media (forced-colors: active) {
+  /* The chart is painted for a dark ground. */
+  canvas { forced-color-adjust: none; background: var(--panel); outline-color: Highlight }
+  .count { margin-left: 3px }
+}

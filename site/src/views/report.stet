@@ -96,7 +96,10 @@ pub view Banner() {
       <ol class="litters" aria-label="Your calves in each season">
         for i, litter in play.current.your_litters key i {
           kind = play.current.generations[i + 1].animals[you].habits.style()
-          <li class={kind.name} data-tip="Season {i + 1}: {kind.name}, {lore.calves(litter)}">
+          <li
+            class="swatch {kind.name}"
+            data-tip="Season {i + 1}: {kind.name}, {lore.calves(litter)}"
+          >
             <b>"{litter}"</b>
           </li>
         }

@@ -36,3 +36,4 @@
 
 @keyframes flip { from { transform: rotateY(90deg) scale(1.2) } }
 @media (prefers-reduced-motion: reduce) { .strength { animation: none } }
+@media (forced-colors: active) { .face-down { background: Canvas } }

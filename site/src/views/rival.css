@@ -10,5 +10,5 @@ small { font-size: 0.75rem; line-height: 1 }
 .key i { display: inline-block; width: 0.6rem; height: 0.6rem; margin-right: 0.2rem; border-radius: 2px }
 
 .odds { display: grid; gap: 0.7rem; margin: 0.4rem 0; padding: 0 }
-.odds li { display: grid; grid-template-columns: 6rem auto 1fr; align-items: center; gap: 0.4rem }
+.odds li { display: grid; grid-template-columns: 6rem auto 1fr; place-items: center start; gap: 0.4rem }
 .odds i { height: 0.9rem; border-radius: 3px; background: var(--frill) }

@@ -33,7 +33,7 @@ pub view RivalNotes() {
           count = play.current.season.herd.count(kind)
           <li class={kind.name}>
             <StyleName kind={kind}/>
-            <i style.width="{count * 4}px"></i>
+            <i class="swatch" style.width="{count * 4}px"></i>
             " {count}"
           </li>
         }
@@ -53,14 +53,16 @@ view Playbook(kind: Style, limit: Int) {
         for card in 1..=top_card {
           move = kind.founder.choose(card, Standoff { stage, limit })
           label = "{words.move_name(move)} with {card}"
-          <span class={move.name} role="img" aria-label={label} data-tip={label}>"{card}"</span>
+          <span class="swatch {move.name}" role="img" aria-label={label} data-tip={label}>
+            "{card}"
+          </span>
         }
       </dd>
     }
   </dl>
   <small class="key muted">
     for move in Move.all {
-      <span><i class={move.name}></i>{words.move_name(move)}</span>
+      <span><i class="swatch {move.name}"></i>{words.move_name(move)}</span>
     }
   </small>
   <small class="muted">"That's its kind's usual play. Calves drift from it."</small>

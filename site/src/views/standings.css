@@ -26,3 +26,9 @@ button span { display: none }
   ol { grid-template-columns: repeat(36, 3.4rem); overflow-x: auto }
   li { height: auto }
 }
+
+@media (forced-colors: active) {
+  button { border: 0 }
+  .yours::before { color: CanvasText }
+  @media (max-width: 56rem), (pointer: coarse) { li { border: 1px solid } }
+}

@@ -69,13 +69,13 @@ pub view Standings() {
               on.click={record_sheet.open(seat)}
             >
               <i
-                class={if seat == you { "yours" } else { animal.habits.style().name }}
+                class="swatch {if seat == you { "yours" } else { animal.habits.style().name }}"
                 style.height="{height}%"
               ></i>
               <span>{animal.name}</span>
             </button>
           } else {
-            <i class="unseen" style.height="{height}%"></i>
+            <i class="swatch unseen" style.height="{height}%"></i>
           }
           <small>
             if litter_at(place) > 0 { "{litter_at(place)}" }
