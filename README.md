@@ -159,9 +159,15 @@ compare what the keys read with what the pointer does. They check the labels tha
 given and the sizes on a touch screen, but no real screen reader or phone has been tried. Many of those
 pin one seed's game, so they need new figures when the rules change. rules/referee.tests follows whole
 games of random moves and challenges, on generated seeds, and keeps its own books and records by the
-figures in this file. sharing.tests does the like for saving, as the storage fills and other tabs save. Others play whole games, to check that every style has its waves, and that reading
+figures in this file. Others play whole games, to check that every style has its waves, and that reading
 your rival earns more than keeping to a founder's style. sound.tests checks which tones a contest asks
 for, but no test listens to them.
+
+sharing.tests holds a tab to a model of the rules for saving, while the storage fills and other tabs save.
+focus.tests tries each stop of the Tab key and several places on the page, through payouts and hatchings.
+The family chart is pointed at in windows from 320 to 1,420 pixels wide. test/high_contrast.py compares
+seven screens in the page's own colors and in Chromium's two forced themes. It drives Chromium itself, since
+test_tabs can't force colors. No system's own high contrast has been tried.
 
 ## Stet's parts
 
