@@ -1,7 +1,7 @@
 // What's saved has to outlast a full disk, and a tab that has fallen behind. A tab misses the
 // others' saves while it's frozen, or in the browser's back/forward cache.
 import json
-import test_tabs { BrowserTab, css, open_tab, wait }
+import test_tabs { BrowserTab, css, open_blank_tab, open_tab, wait }
 import ./rules/game { Phase }
 import ./rules/habits { Style }
 import ./rules/journal { Journal }
@@ -9,6 +9,8 @@ import ./rules/players { play_until }
 import ./visits { choose, headline, open_game }
 
 with test_tabs
+
+const not_saved = "Your changes couldn't be saved on this device."
 
 fn save_unheard(tab: BrowserTab, journal: Journal) {
   tab.store(:local, "game", json.encode(journal), is_heard: false)
@@ -145,4 +147,29 @@ test "a game that's given up before its last eggs hatch sets no best score" {
   tab.click("New herd")
   tab.click("Start over")
   expect tab.texts(css("#score")) == ["0"]
+}
+
+test "a first visit with no room says so, and its game is saved with the next step" {
+  tab = open_blank_tab()
+  tab.set_frame_rate(4)
+  tab.set_storage_full(true)
+  tab.visit("/")
+  expect headline(tab) == "You go first." and tab.is_visible(not_saved)
+  expect tab.stored_keys(:local) == []
+  tab.set_storage_full(false)
+  choose(tab, "Yield")
+  expect not tab.is_visible(not_saved)
+  cards = tab.texts(css(".strength"))
+  tab.reload()
+  expect cards.size == 2 and tab.texts(css(".strength")) == cards
+  expect your_energy(tab) == "11 energy"
+}
+
+test "a damaged best score counts as none, and the next whole game replaces it" {
+  tab = open_last_night()
+  tab.store(:local, "best", "lots")
+  tab.reload()
+  expect tab.texts(css("#score")) == ["19"]
+  choose(tab, "Hatch the eggs")
+  expect tab.texts(css("#score")) == ["22 (best 22)"] and tab.stored(:local, "best") == "22"
 }

@@ -190,3 +190,22 @@ test "a damaged save gives way to a new game, with no notice" {
   tab = open_save(damaged)
   expect notices(tab) == [] and headline(tab) == "You go first."
 }
+
+// This is just after the challenge of Gorse was won, and the player went on.
+fn won_challenge_save(edition: Int) -> Text {
+  `{"edition":`
+    + "{edition}"
+    + `,"seed":0,"steps":[{"play":"charge"},"go_on",{"play":"yield"},`
+    + `{"challenge":33},{"play":"charge"},"go_on"]}`
+}
+
+test "even a challenge that was won ends the third edition's game, and the fourth's goes on" {
+  third = open_save(won_challenge_save(3))
+  expect notices(third) == [new_rules]
+  expect third.texts(css("#rival strong")) == ["Cycad"] and third.is_visible("Dawn")
+  fourth = open_save(won_challenge_save(4), browser: "other")
+  expect notices(fourth) == []
+  expect fourth.texts(css("#rival strong")) == ["Cairn"] and fourth.is_visible("Dusk")
+  expect fourth.texts(css(".energy")) == ["37 energy", "30 energy"]
+  expect fourth.is_visible("You've spent this season's challenge.")
+}

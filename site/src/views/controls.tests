@@ -1,4 +1,6 @@
-import test_tabs { css, wait }
+import test_tabs { BrowserTab, css, wait }
+import ../rules/habits { Style }
+import ../rules/players { play_until }
 import ../visits { choose, headline, open_game }
 
 with test_tabs
@@ -59,4 +61,41 @@ test "a reload doesn't deal a new first card" {
   before = tab.texts(css(".plate"))
   tab.reload()
   expect tab.texts(css(".plate")) == before
+}
+
+fn prompts(tab: BrowserTab) -> List<Text> { tab.texts(css(".controls p span")) }
+
+test "the prompt says what you can do, and there's none while you wait" {
+  set_time_limit(120s)
+  tab = open_game(0)
+  expect prompts(tab).join("").starts_with("Cards run from 1 to 10")
+  choose(tab, "Charge")
+  tab.click("Next contest")
+  expect headline(tab) == "Cairn sizes you up…" and prompts(tab) == []
+  wait(2100ms)
+  expect headline(tab) == "Cairn paws the ground, staking 6."
+  expect prompts(tab) == ["Yield, lock horns to compare cards, or make a greater threat."]
+  choose(tab, "Yield")
+  choose(tab, "Next contest")
+  expect prompts(tab) == ["Make a threat, or yield."]
+}
+
+test "after a charge, the prompt offers no greater threat" {
+  tab = open_game(5)
+  choose(tab, "Bellow")
+  expect headline(tab) == "Yew charges, staking 12!"
+  expect prompts(tab) == ["Yield, or lock horns to compare cards."]
+}
+
+test "a winter's payout says nothing of ferns" {
+  (seed, verdict, payout, yours, theirs) = each(
+    (0, "Your 5 beats Clay's 3!", "You gain 6 energy.", 18, 6),
+    (24, "A dead heat, at 10 each.", "You keep your stake.", 12, 12),
+  )
+  (_, steps) =
+    play_until(seed, Style.proud.founder, it => it.season.number == 4 and it.phase == :settled)
+  tab = open_game(seed, steps: steps)
+  expect tab.texts(css("header dd"))[..3] == ["Winter", "Dawn", "0 energy"]
+  expect headline(tab) == verdict and prompts(tab) == [payout]
+  expect tab.texts(css(".energy")) == ["{yours} energy", "{theirs} energy"]
 }

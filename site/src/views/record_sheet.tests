@@ -99,3 +99,9 @@ test "the keys open a bar's record, and come back to the bar" {
   tab.press("escape")
   expect tab.count(css("dialog")) == 0 and tab.is_focused(css("#place-1"))
 }
+
+test "an empty record says why it has no lines" {
+  tab = open_game(0)
+  open_record(tab, "Gorse")
+  expect tab.texts(css("#record p")) == ["No contest has been paid out yet this season."]
+}

@@ -84,3 +84,36 @@ test "a finger can open a record from anywhere in its row, and your row is in vi
   tab.tap(css("tr:has(.your-row)"))
   expect tab.texts(css("#record h2")) == ["Your record"]
 }
+
+test "a player with no calves is told that their habits aren't passed on" {
+  tab = open_game(2, steps: after_payout(2, :night).1 + [:go_on])
+  expect headline(tab) == "You came 34th, and have no calves."
+  expect tab.is_visible(
+    "Your moves mark you as one of the proud, but only the top 15 pass their habits on."
+  )
+}
+
+fn open_ending(seed: Int) -> BrowserTab {
+  open_game(seed, steps: play_until(seed, Style.proud.founder, it => it.phase == :finished).1)
+}
+
+test "the ending's title changes at 6, 12, 18 and 24 calves" {
+  set_time_limit(120s)
+  (seed, calves, title) = each(
+    (24, 5, "A Footnote in the Fossil Record"),
+    (39, 6, "One of the Herd"),
+    (10, 11, "One of the Herd"),
+    (5, 12, "A Respected Elder"),
+    (4, 17, "A Respected Elder"),
+    (42, 18, "The Terror of the Ferns"),
+    (44, 23, "The Terror of the Ferns"),
+    (123, 24, "The Ancestor of Legends"),
+  )
+  tab = open_ending(seed)
+  expect headline(tab) == "You had {calves} calves in twelve seasons."
+  expect tab.texts(css(".banner h2")) == [title]
+}
+
+test "the ending counts your kin in the last generation" {
+  expect open_ending(123).is_visible("The last generation has 16 of your kin.")
+}

@@ -31,3 +31,8 @@ test "the notes don't give away how a rival has drifted from its kind" {
   tab = open_game(found.seed, steps: found.steps)
   expect tab.texts(css(".playbook dd:first-of-type .paw")) == ["7", "8", "9", "10"]
 }
+
+test "a calf that drew its parent's name is the second of that name" {
+  tab = open_game(2, steps: play_until(2, Style.proud.founder, it => it.season.number == 4).1)
+  expect tab.texts(css("#notes h2, #notes hgroup p")) == ["Holly II Stubborn", "Calf of Holly"]
+}

@@ -34,3 +34,7 @@ test "on a touch screen every bar is wide enough for a finger, and a tap opens i
   tab.tap("Close")
   expect tab.count(css("dialog")) == 0
 }
+
+test "before the first payout, all are level" {
+  expect open_game(0).texts(css("#standings h2")) == ["All 36 start level"]
+}
