@@ -9,6 +9,8 @@ limits site
   only site/src/rules/, site/src/play may use site/src/rules/game.Game.advance
   only site/src/rules/ may use site/src/rules/game.Game.catch_up
   only site/src/rules/, site/src/play may use site/src/rules/journal.Journal.replay
+  // So would the saved seed.
+  only site/src/play may use site/src/saving/
   // So would dealing a known card, and comparing its holder with the rival.
   only site/src/rules/ may use site/src/rules/contest.Contest.new
   only site/src/rules/ may use site/src/rules/round.Round.deal

@@ -36,14 +36,21 @@ pub fn Journal.with_step(self, step: Step) -> Journal { Journal { ..self, steps:
 // All that any two editions' saves have to have in common.
 data Heading is Json { edition: Int }
 
-// This is none if the text is damaged. A later edition may have steps that this one has never heard
-// of, and that isn't damage, so only its number is read.
-pub fn read(text: Str) -> Journal? {
-  if json.try_decode<Heading>(text) is some(heading) and heading.edition > current_edition {
-    return Journal { edition: heading.edition, seed: 0 }
+// A later edition may have steps that this one has never heard of, so only its number is read.
+pub type Save = game(Journal) | later_edition
+
+// This is none if the text is damaged.
+pub fn read(text: Str) -> Save? {
+  spec whole = json.try_decode<Journal>(text)
+  claim if whole is some(saved) {
+    result == if saved.edition > current_edition { Save.later_edition } else { Save.game(saved) }
   }
 
-  json.try_decode<Journal>(text)
+  claim if result is some(:game(saved)) { saved.edition <= current_edition }
+
+  found = json.try_decode<Journal>(text)
+  edition = found?.edition else (try json.try_decode<Heading>(text)).edition
+  if edition > current_edition { :later_edition } else { :game(try found) }
 }
 
 spec fn Journal.gives_way(self) -> Bool {
@@ -57,20 +64,18 @@ pub fn Journal.is_outdated(self) -> Bool {
     or (@edition < forfeit_edition and @steps.any(step => step is :challenge(_)))
 }
 
-// The game to go on with, or none if it's a later edition's. An outdated one gives way to a new
-// herd, whose seed follows from the old one, so that neither a reload nor another tab deals it
-// again.
-pub fn Journal.resumed(self) -> Journal? {
-  claim (result is none) == (@edition > current_edition)
+// The game to go on with. An outdated one gives way to a new herd, whose seed follows from the old
+// one, so that neither a reload nor another tab deals it again.
+pub fn Journal.resumed(self) -> Journal {
+  require @edition <= current_edition
   claim if @edition == current_edition { result == self }
-  claim if result is some(next) { next.edition == current_edition }
+  claim result.edition == current_edition
   claim if @edition is 2 | 3 and not @gives_way() {
-    result is some(next) and next.seed == @seed and next.steps == @steps
+    result.seed == @seed and result.steps == @steps
   }
 
-  claim if result is some(next) and @gives_way() { next.steps.is_empty() }
+  claim if @gives_way() { result.steps.is_empty() }
 
-  if @edition > current_edition { return none }
   if not @is_outdated() { return Journal(@seed, steps: @steps) }
   var rng = random.stream(@seed, oldest_resumable_edition)
   Journal(rng.below(seed_count))

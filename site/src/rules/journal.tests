@@ -43,6 +43,14 @@ test "the first edition's save gives way to the herd that the second gave it" {
 }
 
 test "the first edition's save gives way to another seed, and none of its steps" (seed: u32) {
-  next = Journal { edition: 1, seed, steps: [:play(:yield)] }.resumed()
-  expect next is some(fresh) and fresh == Journal(fresh.seed) and fresh.seed != seed
+  fresh = Journal { edition: 1, seed, steps: [:play(:yield)] }.resumed()
+  expect fresh == Journal(fresh.seed) and fresh.seed != seed
+}
+
+test "a saved text is a game, a later edition's, or damaged" {
+  expect read(json.encode(Journal(5, steps: [:go_on]))) == :game(Journal(5, steps: [:go_on]))
+  expect read(`{"seed":5}`) == :game(Journal { edition: 1, seed: 5 })
+  expect read(json.encode(Journal { edition: current_edition + 1, seed: 5 })) == :later_edition
+  expect read(`{"edition":1000,"seed":"fern"}`) == :later_edition
+  expect read(`{"edition":2,"seed":"fern"}`) is none and read("not a game") is none
 }
