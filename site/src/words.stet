@@ -31,10 +31,10 @@ pub fn move_cost(game: Game, move: Move) -> Text {
     return if Int(stage) <= Int(standoff.stage) { "too late" } else { "limit is {standoff.limit}" }
   }
 
-  stake = round.stake_after(move)
-  loss = "lose {round.loss_at(stake)}"
+  price = round.price_of(move)
+  loss = "lose {price.loss}"
   if move == :yield { return loss }
-  staked = "{if move == :lock_horns { "match" } else { "stake" }} {stake}"
+  staked = "{if move == :lock_horns { "match" } else { "stake" }} {price.stake}"
   if round.is_challenge { "{staked}, {loss}" } else { staked }
 }
 
@@ -98,7 +98,7 @@ pub fn verdict(game: Game) -> Text {
 pub fn payout(game: Game) -> Text {
   round = game.season.round
   ferns = game.season.weather().ferns
-  gain = round.gain(round.yours, round.your_side(), ferns)
+  gain = round.gain_with_forfeit(round.yours, round.your_side(), ferns)
   winner = game.contest().winner() else {
     return if gain == 0 {
       "You keep your stake."
@@ -114,7 +114,7 @@ pub fn payout(game: Game) -> Text {
 
 fn loss(game: Game, total: Int) -> Text {
   if not game.season.round.is_challenge { return "You lose {total} energy." }
-  forfeit = game.season.round.forfeit_if_lost()
+  forfeit = game.season.round.forfeit_paid()
   if forfeit == 0 {
     return "You lose {total} energy, and have nothing left for the forfeit."
   }

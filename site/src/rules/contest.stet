@@ -46,8 +46,6 @@ pub fn Standoff.allows(self, move: Move) -> Bool {
   }
 }
 
-pub fn Standoff.stake_at(self, stage: Stage) -> Int { min(stage.price, @limit) }
-
 // `energy` is all that the animal brought to the contest, including what it has since staked.
 // Only the rules can read that or its card, so the page can't give them away.
 pub type Fighter { internal card: Card, internal energy: Int, pub stake: Int = Stage.stare.price }
@@ -108,6 +106,12 @@ pub fn Contest.is_over(self) -> Bool { @ending is not none }
 
 pub fn Contest.allows(self, move: Move) -> Bool { not @is_over() and @standoff().allows(move) }
 
+// What the animal whose turn it is would have at stake after this move.
+internal fn Contest.stake_after(self, move: Move) -> Int {
+  if move == :yield { return @fighter(@turn).stake }
+  min((move.threat else @stage).price, @standoff().limit)
+}
+
 // Makes a move for the animal whose turn it is. Returns false if the move isn't allowed.
 pub fn Contest.play(edit self, move: Move) -> Bool {
   spec mover = old @turn
@@ -143,17 +147,13 @@ pub fn Contest.play(edit self, move: Move) -> Bool {
   }
 
   if not @allows(move) { return false }
+  stake = @stake_after(move)
+  if @turn == :opener { @opener.stake = stake } else { @answerer.stake = stake }
+  @stage = move.threat else @stage
   @ending = match move {
     :yield => :yielded(@turn.other())
     :lock_horns => :clashed(@stronger())
     else => none
-  }
-
-  if move != :yield {
-    stage = move.threat else @stage
-    stake = @standoff().stake_at(stage)
-    @stage = stage
-    if @turn == :opener { @opener.stake = stake } else { @answerer.stake = stake }
   }
 
   @moves.push(move)

@@ -73,7 +73,7 @@ fn line_in(round: Round, hour: Hour, seat: Seat, ferns: u8) -> Line {
     opponent: bout.seat(side.other()),
     side,
     moves: bout.contest.moves,
-    gain: round.gain(bout, side, ferns),
+    gain: round.gain_with_forfeit(bout, side, ferns),
     card: if is_shown { bout.contest.fighter(side).card } else { none },
     is_challenge: round.is_challenge and is_yours,
   }

@@ -4,35 +4,31 @@ part of round
 // What a lost challenge costs the player, on top of their stake.
 pub const full_forfeit = 5
 
-// The forfeit that the player would pay if they lost at their present stake. Nobody leaves a
-// contest in debt, so it's never more than they'd have left.
-pub fn Round.forfeit_if_lost(self) -> Int {
-  claim result == if @is_challenge { min(5, @energy[you] - @your_fighter().stake) } else { 0 }
+// The forfeit that goes with a loss at this stake. Nobody leaves a contest in debt, so it's never
+// more than the player would have left.
+fn Round.forfeit_at_stake(self, stake: Int) -> Int {
+  claim result == if @is_challenge { min(5, @energy[you] - stake) } else { 0 }
 
-  @forfeit_at(@your_fighter().stake)
-}
-
-fn Round.forfeit_at(self, stake: Int) -> Int {
   if @is_challenge { min(full_forfeit, @your_fighter().energy - stake) } else { 0 }
 }
 
-// The energy that one side of one of this round's contests gains or loses, with any forfeit.
-pub fn Round.gain(self, bout: Bout, side: Side, ferns: u8) -> Int {
+// The forfeit that the player pays at the payout, which is 0 unless they lost a challenge.
+pub fn Round.forfeit_paid(self) -> Int {
+  claim result == -@forfeit_to(you)
+
+  has_lost = @yours.contest.winner() == @your_side().other()
+  if has_lost { @forfeit_at_stake(@your_fighter().stake) } else { 0 }
+}
+
+// The energy that one side of one of this round's contests gains or loses.
+pub fn Round.gain_with_forfeit(self, bout: Bout, side: Side, ferns: u8) -> Int {
   claim if @bouts().has(bout) {
     result == bout.contest.gain(side, ferns) + @forfeit_to(bout.seat(side))
   }
 
   gain = bout.contest.gain(side, ferns)
-  winner = bout.contest.winner() else return gain
-  if bout.seat(winner.other()) != you { return gain }
-  if side == winner { gain + @forfeit_if_lost() } else { gain - @forfeit_if_lost() }
-}
-
-// What the forfeit adds to an animal's energy. The claims use this, and the code doesn't.
-pub spec fn Round.forfeit_to(self, seat: Seat) -> Int {
-  is_owed = @is_challenge and @yours.contest.winner() == @your_side().other()
-  paid = if is_owed { min(5, @energy[you] - @your_fighter().stake) } else { 0 }
-  if seat == you { -paid } else if seat == @rival_seat() { paid } else { 0 }
+  if bout.seat(side) == you { return gain - @forfeit_paid() }
+  if bout.seat(side.other()) == you { gain + @forfeit_paid() } else { gain }
 }
 
 // Each animal's energy once every contest has been paid out.
@@ -82,5 +78,12 @@ fn Round.energy_left(self, bout: Bout, side: Side, ferns: u8) -> Int {
   // Nobody leaves a contest in debt.
   claim result >= 0
 
-  bout.contest.fighter(side).energy + @gain(bout, side, ferns)
+  bout.contest.fighter(side).energy + @gain_with_forfeit(bout, side, ferns)
+}
+
+// What the forfeit adds to an animal's energy. The claims use this, and the code doesn't.
+pub spec fn Round.forfeit_to(self, seat: Seat) -> Int {
+  is_owed = @is_challenge and @yours.contest.winner() == @your_side().other()
+  paid = if is_owed { min(5, @energy[you] - @your_fighter().stake) } else { 0 }
+  if seat == you { -paid } else if seat == @rival_seat() { paid } else { 0 }
 }

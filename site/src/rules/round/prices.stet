@@ -1,18 +1,18 @@
 // What each move would cost the player, for the buttons to give.
 part of round
 
-// What the player would have at stake after a move that they may make now.
-pub fn Round.stake_after(self, move: Move) -> Int {
+// `stake` is what a move leaves at stake. `loss` is all that's lost by losing at that stake, with
+// any forfeit.
+pub data Price { stake: Int, loss: Int }
+
+// The price of a move that the player may make now.
+pub fn Round.price_of(self, move: Move) -> Price {
   claim if @is_your_turn() and @yours.contest.allows(move) {
-    result == @contest_after(move).fighter(@your_side()).stake
+    result.stake == @contest_after(move).fighter(@your_side()).stake
   }
 
-  standoff = @yours.contest.standoff()
-  if move == :yield {
-    @your_fighter().stake
-  } else {
-    standoff.stake_at(move.threat else standoff.stage)
-  }
+  stake = @yours.contest.stake_after(move)
+  Price { stake, loss: stake + @forfeit_at_stake(stake) }
 }
 
 spec fn Round.contest_after(self, move: Move) -> Contest {
@@ -21,14 +21,13 @@ spec fn Round.contest_after(self, move: Move) -> Contest {
   contest
 }
 
-// All that the player would lose, with any forfeit, if they lost at this stake.
-pub fn Round.loss_at(self, stake: Int) -> Int { stake + @forfeit_at(stake) }
-
 // However the round goes on, a loss that was given beforehand is just what the payout takes.
-pub proof fn loses_what_was_given(before: Round, end: Round, ferns: u8) {
+pub proof fn loses_what_was_given(before: Round, move: Move, end: Round, ferns: u8) {
+  spec given = before.price_of(move)
+
   require end.energy == before.energy and end.is_challenge == before.is_challenge
+  require end.your_fighter().stake == given.stake
   require end.yours.contest.winner() == end.your_side().other()
-  claim if end.energy_after(ferns) returns left {
-    left[you] == before.energy[you] - before.loss_at(end.your_fighter().stake)
-  }
+
+  claim if end.energy_after(ferns) returns left { left[you] == before.energy[you] - given.loss }
 }
