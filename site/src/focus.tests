@@ -2,14 +2,14 @@
 import test_tabs { BrowserTab, css, role, wait }
 import ./rules/game { Step }
 import ./rules/players { after_payout }
-import ./visits { open_game, open_on_phone }
+import ./visits { open_game, open_on_phone, until_payout }
 
 with test_tabs
 
 test "the focus stays in the standings through a payout, and Enter opens a record" {
   tab = open_game(0)
   tab.press_in(css("#place-4"), "c")
-  wait(2100ms)
+  wait(until_payout)
   expect tab.is_focused(css("#place-4"))
   tab.press("enter")
   expect tab.is_visible(role(:dialog, "Clay's record"))
@@ -22,7 +22,7 @@ test "the focus stays in the standings through a payout, and Enter opens a recor
 test "a payout gives the focus to the button that goes on, if nothing else has a use for it" {
   tab = open_game(0)
   if each(true, false) { tab.click("Charge") } else { tab.press("c") }
-  wait(2100ms)
+  wait(until_payout)
   expect tab.is_focused("Next contest")
 }
 
@@ -35,7 +35,7 @@ test "on a phone, the family chart stays in view through a payout or a hatching"
   tab.tap(if is_hatching { "Hatch the eggs" } else { "Charge" })
   tab.scroll_by(css(".controls"), 0.0, 2000.0)
   before = top_of(tab, "#chart")
-  wait(2100ms)
+  wait(until_payout)
   expect 0.0 < before < 800.0 and top_of(tab, "#chart") == before
   expect tab.is_focused(if is_hatching { "Next season" } else { "Next contest" })
 }
@@ -68,7 +68,7 @@ test "whatever Tab can reach keeps the focus through any payout or hatching" {
   tab.focus("How to play")
   for _ in 0..each(0..5) { tab.press("tab") }
   before = focused(tab)
-  wait(2100ms)
+  wait(until_payout)
   expect tab.is_enabled(css(".buttons .primary")) and focused(tab) == before
 }
 
@@ -78,7 +78,7 @@ test "wherever the page is scrolled to, no payout or hatching scrolls it" {
   tab = bring_on(Turn.all[each(0..Turn.all.size)], width, height)
   tab.scroll_by(css("h1"), 0.0, each(0.0, 700.0, 2000.0))
   before = tab.bounding_boxes(css("h1, aside, #standings, #chart"))
-  wait(2100ms)
+  wait(until_payout)
   after = tab.bounding_boxes(css("h1, aside, #standings, #chart"))
 
   // A panel may change its height. Then the browser holds still a part that's in view.
@@ -101,7 +101,7 @@ test "a hatching that takes away the focused bar doesn't scroll the page" {
 test "a stranger's bar keeps the focus at the night's payout, and then opens a record" {
   tab = open_game(0, steps: after_payout(0, :dusk).1 + [Step.go_on])
   tab.press_in(css("#place-0"), "y")
-  wait(2100ms)
+  wait(until_payout)
   tab.press("enter")
   expect tab.is_visible(css("#record"))
 }

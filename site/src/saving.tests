@@ -1,12 +1,12 @@
 // What's saved has to outlast a full disk, and a tab that has fallen behind. A tab misses the
 // others' saves while it's frozen, or in the browser's back/forward cache.
 import json
-import test_tabs { BrowserTab, css, open_blank_tab, open_tab, wait }
+import test_tabs { BrowserTab, css }
 import ./rules/game { Phase }
 import ./rules/habits { Style }
 import ./rules/journal { Journal }
 import ./rules/players { play_until }
-import ./visits { choose, headline, open_game }
+import ./visits { blank_tab, choose, headline, open_game, open_second_tab, start_over }
 
 with test_tabs
 
@@ -55,8 +55,7 @@ test "a game that can't be saved goes on, and so does a new herd" {
   choose(tab, "Bellow")
   choose(tab, "Lock horns")
   expect headline(tab) == "Your 9 beats Yew's 3!"
-  tab.click("New herd")
-  choose(tab, "Start over")
+  start_over(tab)
   choose(tab, "Yield")
   expect tab.texts(css("#you .energy")) == ["11 energy"]
 }
@@ -75,8 +74,7 @@ fn open_with_unsaved_charge() -> BrowserTab {
 test "after a failed save, a tab falls behind another tab's save, and its later steps are saved" {
   set_time_limit(120s)
   tab = open_with_unsaved_charge()
-  other = open_tab("/")
-  other.set_frame_rate(4)
+  other = open_second_tab()
   choose(other, "Yield")
   other.close()
   tab.press("n")
@@ -84,8 +82,7 @@ test "after a failed save, a tab falls behind another tab's save, and its later 
   choose(tab, "Next contest")
   tab.reload()
   expect tab.texts(css("#rival strong")) == ["Cairn"] and your_energy(tab) == "14 energy"
-  tab.click("New herd")
-  choose(tab, "Start over")
+  start_over(tab)
   dealt = tab.texts(css(".plate"))
   tab.reload()
   expect tab.texts(css(".plate")) == dealt and your_energy(tab) == "12 energy"
@@ -109,8 +106,7 @@ fn open_last_night() -> BrowserTab {
 test "twelve seasons count toward the best score, even if the legacy isn't looked at" {
   tab = open_last_night()
   choose(tab, "Hatch the eggs")
-  tab.click("New herd")
-  tab.click("Start over")
+  start_over(tab, pause: 0s)
   expect tab.texts(css("#score")) == ["0 (best 22)"]
 }
 
@@ -124,8 +120,7 @@ test "the best score is the greatest of any whole game, in any tab, once it can 
   choose(tab, "Hatch the eggs")
   if sees_legacy { tab.click("See your legacy") }
   tab.set_storage_full(false)
-  tab.click("New herd")
-  tab.click("Start over")
+  start_over(tab, pause: 0s)
   tab.reload()
   expect tab.texts(css("#score")) == ["0 (best {max(other_best, 22)})"]
 }
@@ -144,14 +139,12 @@ test "a best score that couldn't be saved is still saved after another tab has s
 
 test "a game that's given up before its last eggs hatch sets no best score" {
   tab = open_last_night()
-  tab.click("New herd")
-  tab.click("Start over")
+  start_over(tab, pause: 0s)
   expect tab.texts(css("#score")) == ["0"]
 }
 
 test "a first visit with no room says so, and its game is saved with the next step" {
-  tab = open_blank_tab()
-  tab.set_frame_rate(4)
+  tab = blank_tab()
   tab.set_storage_full(true)
   tab.visit("/")
   expect headline(tab) == "You go first." and tab.is_visible(not_saved)

@@ -8,7 +8,7 @@ import ./rules/habits { Style }
 import ./rules/herd { you }
 import ./rules/journal { Journal }
 import ./rules/players { after_payout, step_by }
-import ./visits { choose, open_game }
+import ./visits { open_game, start_over, until_payout }
 import ./words
 
 with test_tabs
@@ -31,7 +31,7 @@ fn Model.show_what_is_stored(edit self) {
 fn Model.take_step(edit self, tab: BrowserTab) {
   step = step_by(Style.proud.founder, @shown.replay())
   tab.press(if step is :play(move) { move.name[..1] } else { "n" })
-  wait(2100ms)
+  wait(until_payout)
   if @is_behind { return @show_what_is_stored() }
   @shown = @shown.with_step(step)
   if @is_full {
@@ -44,8 +44,7 @@ fn Model.take_step(edit self, tab: BrowserTab) {
 }
 
 fn Model.start_over(edit self, tab: BrowserTab) {
-  tab.click("New herd")
-  choose(tab, "Start over")
+  start_over(tab)
   if not @is_behind {
     fresh = json.decode<Journal>(tab.stored(:local, "game") else "")
     expect fresh.steps == [] and fresh.seed != @stored.seed

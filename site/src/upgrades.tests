@@ -1,11 +1,14 @@
 // What the page does with a save from another edition of the rules.
 import json
-import test_tabs { BrowserTab, css, open_tab, role, wait }
+import test_tabs { BrowserTab, css, open_tab, wait }
 import ./rules/game { Phase }
 import ./rules/habits { Style }
 import ./rules/journal { current_edition }
 import ./rules/players { play_until }
-import ./visits { choose, headline, open_game, open_record, open_save, record_lines }
+import ./visits {
+  choose, headline, morning_save, open_game, open_record, open_save, open_second_tab, record_lines,
+  start_over,
+}
 
 with test_tabs
 
@@ -54,26 +57,16 @@ test "two tabs that meet the first edition's save start the same new herd" {
   set_time_limit(120s)
   first = open_game(5)
   first.store(:local, "game", save_of(1))
-  second = open_tab("/")
-  second.set_frame_rate(4)
+  second = open_second_tab()
   expect notices(first) == [new_rules] and notices(second) == [new_rules]
   expect first.texts(css(".plate")) == second.texts(css(".plate"))
   choose(second, "Yield")
   expect notices(first) == [] and first.texts(css(".plate")) == second.texts(css(".plate"))
 }
 
-// The second edition wrote this, just after the morning's payout.
-const morning_save = `{"edition":2,"seed":0,"steps":[{"play":"charge"},"go_on",{"play":"yield"}]}`
-
-// The third wrote these, at the same point and then just after a challenge of Gorse.
-const third_save = `{"edition":3,"seed":0,"steps":[{"play":"charge"},"go_on",{"play":"yield"}]}`
-
-const challenge_save =
-  `{"edition":3,"seed":0,"steps":[{"play":"charge"},"go_on",{"play":"yield"},{"challenge":33}]}`
-
 test "a second or third edition's save with no challenge goes on, with its records and no notice" {
   set_time_limit(120s)
-  saved = each(morning_save, third_save)
+  saved = morning_save(each(2, 3))
   tab = open_save(saved)
   expect notices(tab) == [] and tab.texts(css("#you .energy")) == ["17 energy"]
   for name in ["You", "Gorse", "Holly"] {
@@ -84,13 +77,12 @@ test "a second or third edition's save with no challenge goes on, with its recor
 
   expect tab.stored(:local, "game") == saved
   choose(tab, "Next contest")
-  expect tab.stored(:local, "game")
-    == morning_save.replace(`"edition":2`, `"edition":4`).replace("]}", `,"go_on"]}`)
+  expect tab.stored(:local, "game") == morning_save(4, more: [`"go_on"`])
 }
 
 test "the third edition's save with a challenge gives way to a new herd, and the best is kept" {
   set_time_limit(120s)
-  tab = open_save(challenge_save)
+  tab = open_save(morning_save(3, more: [`{"challenge":33}`]))
   tab.store(:local, "best", "20")
   dealt = tab.texts(css(".plate"))
   tab.reload()
@@ -101,11 +93,6 @@ test "the third edition's save with a challenge gives way to a new herd, and the
   tab.reload()
   expect notices(tab) == [] and tab.texts(css("#you .energy")) == ["11 energy"]
   expect tab.stored(:local, "best") == "20"
-}
-
-fn start_over(tab: BrowserTab) {
-  tab.click("New herd")
-  choose(tab, "Start over")
 }
 
 test "a later edition's save is neither shown nor changed, by any key or by starting over" {
@@ -191,19 +178,12 @@ test "a damaged save gives way to a new game, with no notice" {
   expect notices(tab) == [] and headline(tab) == "You go first."
 }
 
-// This is just after the challenge of Gorse was won, and the player went on.
-fn won_challenge_save(edition: Int) -> Text {
-  `{"edition":`
-    + "{edition}"
-    + `,"seed":0,"steps":[{"play":"charge"},"go_on",{"play":"yield"},`
-    + `{"challenge":33},{"play":"charge"},"go_on"]}`
-}
-
 test "even a challenge that was won ends the third edition's game, and the fourth's goes on" {
-  third = open_save(won_challenge_save(3))
+  won: List<Str> = [`{"challenge":33}`, `{"play":"charge"}`, `"go_on"`]
+  third = open_save(morning_save(3, more: won))
   expect notices(third) == [new_rules]
   expect third.texts(css("#rival strong")) == ["Cycad"] and third.is_visible("Dawn")
-  fourth = open_save(won_challenge_save(4), browser: "other")
+  fourth = open_save(morning_save(4, more: won), browser: "other")
   expect notices(fourth) == []
   expect fourth.texts(css("#rival strong")) == ["Cairn"] and fourth.is_visible("Dusk")
   expect fourth.texts(css(".energy")) == ["37 energy", "30 energy"]

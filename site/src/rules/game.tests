@@ -1,5 +1,7 @@
 import ./habits { Habits, Style }
-import ./players { after_payout, play_on, play_until, seat_of, step_by, true_rival, whole_game }
+import ./players {
+  after_challenge, after_payout, play_on, play_until, seat_of, step_by, true_rival, whole_game,
+}
 
 pub fn new_game_with_rival_card(seed: Int, card: Card) -> Game {
   Game { ..Game(seed), season: season.first_season_with_rival_card(seed, card) }
@@ -61,13 +63,6 @@ fn total_score(habits_for: fn(Game) -> Habits) -> Int {
   total
 }
 
-fn after_challenge(hour: Hour, name: Str, seed: Int = 0) -> Game {
-  var game = after_payout(seed, hour).0
-  expect game.step(:challenge(seat_of(game, name)))
-  game.catch_up()
-  game
-}
-
 fn play_to(game: Game, phase: Phase) -> Game {
   play_on(game, Style.proud.founder, it => it.phase == phase).0
 }
@@ -81,7 +76,7 @@ fn meeting(game: Game, name: Str) -> List<Text> {
 test "the challenged animal changes places with the rival that you drew" {
   plain = after_payout(0, :afternoon).0
   expect meeting(plain, "You") == ["You", "Mica"] and meeting(plain, "Sedge") == ["Sedge", "Gorse"]
-  game = play_to(after_challenge(:morning, "Gorse"), :settled)
+  game = play_to(after_challenge(0, :morning, "Gorse").0, :settled)
   expect meeting(game, "You") == ["You", "Gorse"] and meeting(game, "Sedge") == ["Sedge", "Mica"]
   expect ["You", "Gorse", "Sedge", "Mica"].map(name => game.energy()[seat_of(game, name)])
     == [34, 22, 32, 19]
@@ -91,7 +86,7 @@ test "the challenged animal changes places with the rival that you drew" {
 
 test "beating the rival that you'd have drawn spends the challenge, and changes nothing else" {
   expect meeting(after_payout(3, :morning).0, "You") == ["Flint", "You"]
-  game = play_to(after_challenge(:dawn, "Flint", seed: 3), :settled)
+  game = play_to(after_challenge(3, :dawn, "Flint").0, :settled)
   expect not game.season.has_challenge() and game.challengeable() == []
   expect play_to(game, :finished).generations == whole_game(3, Style.proud.founder).generations
 }
@@ -102,7 +97,7 @@ fn energies(game: Game, name: Str) -> (Int, Int) {
 }
 
 test "losing to the rival that you'd have drawn spends the challenge, and costs the forfeit" {
-  game = play_to(after_challenge(:dawn, "Cairn"), :settled)
+  game = play_to(after_challenge(0, :dawn, "Cairn").0, :settled)
   expect not game.season.has_challenge() and game.challengeable() == []
   plain = after_payout(0, :morning).0
   expect game.contest().moves == [:paw, :yield] and plain.contest() == game.contest()
@@ -113,14 +108,14 @@ test "losing to the rival that you'd have drawn spends the challenge, and costs 
 }
 
 test "the forfeit is paid at the payout, and no sooner" {
-  var game = after_challenge(:morning, "Gorse")
+  var game = after_challenge(0, :morning, "Gorse").0
   expect game.step(:play(:yield)) and energies(game, "Gorse") == (20, 34)
   game.catch_up()
   expect energies(game, "Gorse") == (14, 42) and game.your_place() == 28
 }
 
 test "a challenge that's lost when horns meet costs the forfeit too" {
-  game = play_to(after_challenge(:morning, "Sedge"), :settled)
+  game = play_to(after_challenge(0, :morning, "Sedge").0, :settled)
   expect game.contest().moves == [:charge, :lock_horns]
   expect energies(game, "Sedge") == (3, 48) and game.your_place() == 34
   ended = play_to(game, :hatching)
@@ -128,7 +123,7 @@ test "a challenge that's lost when horns meet costs the forfeit too" {
 }
 
 test "a challenge that's drawn costs no forfeit" {
-  expect energies(play_to(after_challenge(:morning, "Birch"), :settled), "Birch") == (21, 23)
+  expect energies(play_to(after_challenge(0, :morning, "Birch").0, :settled), "Birch") == (21, 23)
 }
 
 test "a challenger who can't afford the forfeit pays what's left, and the rival gains no more" {

@@ -43,6 +43,16 @@ pub fn after_payout(seed: Int, hour: Hour) -> (Game, List<Step>) {
   play_until(seed, Style.proud.founder, it => it.season.hour == hour and it.phase == :settled)
 }
 
+// The same, once the animal with this name has then been challenged, and has made any first move.
+pub fn after_challenge(seed: Int, hour: Hour, name: Str) -> (Game, List<Step>) {
+  (paid, steps) = after_payout(seed, hour)
+  step = Step.challenge(seat_of(paid, name))
+  var game = paid
+  expect game.step(step)
+  game.catch_up()
+  (game, steps + [step])
+}
+
 pub fn whole_game(seed: Int, habits: Habits) -> Game {
   play_until(seed, habits, played => played.phase == :finished).0
 }

@@ -1,12 +1,13 @@
 import json
-import test_tabs { BrowserTab, css, open_tab, role, wait }
+import test_tabs { BrowserTab, css, wait }
 import ../rules/game { Step }
 import ../rules/habits { Style }
 import ../rules/journal { Journal }
-import ../rules/players { after_payout, play_on, play_until, seat_of }
+import ../rules/players { after_challenge, after_payout, find_game, play_on, play_until }
 import ../rules/season { Hour }
 import ../visits {
-  choose, crossed_off, headline, open_game, open_on_phone, open_record, record_lines,
+  byline, choose, crossed_off, headline, morning_save, open_game, open_on_phone, open_record,
+  open_save, open_second_tab, record_lines,
 }
 
 with test_tabs
@@ -18,7 +19,6 @@ const under_way = "This contest is your challenge, so each loss includes the for
 fn status(tab: BrowserTab) -> Text { tab.texts(css("#challenge")).join("") }
 fn listed(tab: BrowserTab) -> List<Text> { tab.texts(css("#leaders .opens-record")) }
 fn yield_cost(tab: BrowserTab) -> Text { tab.texts(css("#cost-yield")).join("") }
-fn payout(tab: BrowserTab) -> Text { tab.texts(css(".controls p span")).join("") }
 fn open_after(hour: Hour) -> BrowserTab { open_game(0, steps: after_payout(0, hour).1) }
 
 fn challenge(tab: BrowserTab, name: Str) {
@@ -71,9 +71,7 @@ fn last_line(tab: BrowserTab, name: Str) -> Text {
 
 test "a challenge of Gorse, from the second edition's save, is played, recorded and saved" {
   set_time_limit(120s)
-  tab = visits.open_save(
-    `{"edition":2,"seed":0,"steps":[{"play":"charge"},"go_on",{"play":"yield"}]}`
-  )
+  tab = open_save(morning_save(2))
   challenge(tab, "Gorse")
   expect headline(tab) == "You go first." and tab.texts(css("#rival strong")) == ["Gorse"]
   expect crossed_off(tab, "#rival") == ["7–8", "9–10"]
@@ -94,14 +92,11 @@ test "a challenge of Gorse, from the second edition's save, is played, recorded 
 
 test "yielding a challenge of Gorse, from the third edition's save, costs the forfeit" {
   set_time_limit(120s)
-  tab = visits.open_save(
-    `{"edition":3,"seed":0,"steps":[{"play":"charge"},"go_on",{"play":"yield"}]}`
-  )
+  tab = open_save(morning_save(3))
   challenge(tab, "Gorse")
-  expect tab.stored(:local, "game")
-    == `{"edition":4,"seed":0,"steps":[{"play":"charge"},"go_on",{"play":"yield"},{"challenge":33}]}`
+  expect tab.stored(:local, "game") == morning_save(4, more: [`{"challenge":33}`])
   choose(tab, "Yield")
-  expect payout(tab) == "You lose 6 energy, of which 5 is the forfeit."
+  expect byline(tab) == "You lose 6 energy, of which 5 is the forfeit."
   expect tab.texts(css(".energy")) == ["14 energy", "42 energy"]
   expect tab.is_visible("You're 29th of 36")
   expect last_line(tab, "You") == "Afternoon (challenge) | Gorse | You yielded | lost 6 | 7"
@@ -114,7 +109,7 @@ test "a challenge of Sedge is lost when horns meet, and a reload brings back the
   challenge(tab, "Sedge")
   expect tab.texts(css("#rival .energy")) == ["29 energy"]
   choose(tab, "Charge")
-  expect payout(tab) == "You lose 17 energy, of which 5 is the forfeit."
+  expect byline(tab) == "You lose 17 energy, of which 5 is the forfeit."
   expect tab.texts(css(".energy")) == ["3 energy", "48 energy"]
   expect tab.is_visible("You're 35th of 36")
   expect_same_after_reload(tab, spent)
@@ -129,7 +124,7 @@ test "a challenge of Birch is drawn, with no forfeit" {
   challenge(tab, "Birch")
   choose(tab, "Charge")
   expect headline(tab) == "A dead heat, at 7 each."
-  expect payout(tab) == "You keep your stake, and gain 1 from the ferns."
+  expect byline(tab) == "You keep your stake, and gain 1 from the ferns."
   expect tab.texts(css(".energy")) == ["21 energy", "23 energy"]
 }
 
@@ -167,17 +162,11 @@ test "with too little for the whole forfeit, the page gives what you really lose
     ("Lock horns", "You lose 3 energy, and have nothing left for the forfeit."),
   )
   choose(tab, move)
-  expect payout(tab) == told and tab.texts(css("#you .energy")) == ["0 energy"]
+  expect byline(tab) == told and tab.texts(css("#you .energy")) == ["0 energy"]
   expect last_line(tab, "You").contains("| lost 3 |")
 }
 
 fn costs(tab: BrowserTab) -> List<Text> { tab.texts(css(".move small")) }
-
-// The proud founder's first season, in which the payout at this hour is followed by a challenge.
-fn challenging(seed: Int, hour: Hour, name: Str) -> List<Step> {
-  (game, steps) = after_payout(seed, hour)
-  steps + [Step.challenge(seat_of(game, name))]
-}
 
 test "in a challenge each move gives its whole loss, and in the next contest none has a forfeit" {
   set_time_limit(120s)
@@ -198,21 +187,21 @@ test "in a challenge each move gives its whole loss, and in the next contest non
 
 test "a move's loss counts only as much of the forfeit as you could pay" {
   set_time_limit(120s)
-  tab = open_game(11, steps: challenging(11, :morning, "Bracken"))
+  tab = open_game(11, steps: after_challenge(11, :morning, "Bracken").1)
   expect tab.texts(css(".energy")) == ["15 energy", "16 energy"]
   expect costs(tab)
     == ["lose 6", "no threat yet", "stake 3, lose 8", "stake 6, lose 11", "stake 12, lose 15"]
   choose(tab, "Charge")
-  expect payout(tab).starts_with("You lose 15 energy")
-  broke = open_game(14, steps: challenging(14, :dawn, "Dune"), browser: "other")
+  expect byline(tab).starts_with("You lose 15 energy")
+  broke = open_game(14, steps: after_challenge(14, :dawn, "Dune").1, browser: "other")
   expect costs(broke)[..2] == ["lose 3", "match 3, lose 3"]
 }
 
 test "on a phone, nothing on a challenge's buttons is cut off, and all are in view with the cards" {
   set_time_limit(120s)
   (width, height) = each((360, 740), (568, 320))
-  steps =
-    challenging(0, :morning, "Moss") + (if each(false, true) { [Step.play(:paw)] } else { [] })
+  steps = after_challenge(0, :morning, "Moss").1
+    + (if each(false, true) { [Step.play(:paw)] } else { [] })
   tab = if each(true, false) { open_on_phone(0, steps) } else { open_game(0, steps: steps) }
   tab.resize(width, height)
   expect not tab.overflows_horizontally(css("html, .move, .move small"))
@@ -228,13 +217,9 @@ test "on a phone, nothing on a challenge's buttons is cut off, and all are in vi
 
 // The game at its first hatching, after a challenge.
 fn open_hatching(hour: Hour, name: Str) -> BrowserTab {
-  (before, steps) = after_payout(0, hour)
-  step = Step.challenge(seat_of(before, name))
-  var game = before
-  expect game.step(step)
-  game.catch_up()
+  (game, steps) = after_challenge(0, hour, name)
   rest = play_on(game, Style.proud.founder, it => it.phase == :hatching).1
-  open_game(0, steps: steps + [step] + rest)
+  open_game(0, steps: steps + rest)
 }
 
 test "the season that challenged Gorse ends in 4th place" {
@@ -289,7 +274,7 @@ test "the keys alone can make a challenge, and play no move while the list is op
 
 test "from last place, a finger can reach all 35 on a small phone" {
   set_time_limit(120s)
-  found = players.find_game(it => it.challengeable().size == 35)
+  found = find_game(it => it.challengeable().size == 35)
   tab = open_on_phone(found.seed, found.steps, width: 320, height: 640)
   tab.tap("Challenge…")
   names = listed(tab)
@@ -324,8 +309,7 @@ test "the list closes when another tab takes the challenge" {
   set_time_limit(120s)
   tab = open_after(:dawn)
   tab.click("Challenge…")
-  other = open_tab("/")
-  other.set_frame_rate(4)
+  other = open_second_tab()
   challenge(other, "Gorse")
   expect tab.count(css("dialog")) == 0 and status(tab) == under_way
   expect tab.texts(css(".plate")) == other.texts(css(".plate"))

@@ -1,7 +1,7 @@
-import test_tabs { BrowserTab, css, wait }
+import test_tabs { css, open_tab, wait }
 import ../rules/habits { Style }
 import ../rules/players { play_until }
-import ../visits { choose, headline, open_game }
+import ../visits { byline, choose, headline, open_game, open_second_tab, until_payout }
 
 with test_tabs
 
@@ -49,42 +49,39 @@ test "a reload in the middle of a move doesn't take it back" {
 
 test "two tabs play one game, even when one steps in while the other is busy" {
   first = open_game(5)
-  second = test_tabs.open_tab("/")
-  second.set_frame_rate(4)
+  second = open_second_tab()
   first.click("Bellow")
   choose(second, "Lock horns")
   expect headline(first) == "Your 9 beats Yew's 3!" and headline(second) == headline(first)
 }
 
 test "a reload doesn't deal a new first card" {
-  tab = test_tabs.open_tab("/")
+  tab = open_tab("/")
   before = tab.texts(css(".plate"))
   tab.reload()
   expect tab.texts(css(".plate")) == before
 }
 
-fn prompts(tab: BrowserTab) -> List<Text> { tab.texts(css(".controls p span")) }
-
 test "the prompt says what you can do, and there's none while you wait" {
   set_time_limit(120s)
   tab = open_game(0)
-  expect prompts(tab).join("").starts_with("Cards run from 1 to 10")
+  expect byline(tab).starts_with("Cards run from 1 to 10")
   choose(tab, "Charge")
   tab.click("Next contest")
-  expect headline(tab) == "Cairn sizes you up…" and prompts(tab) == []
-  wait(2100ms)
+  expect headline(tab) == "Cairn sizes you up…" and byline(tab) == ""
+  wait(until_payout)
   expect headline(tab) == "Cairn paws the ground, staking 6."
-  expect prompts(tab) == ["Yield, lock horns to compare cards, or make a greater threat."]
+  expect byline(tab) == "Yield, lock horns to compare cards, or make a greater threat."
   choose(tab, "Yield")
   choose(tab, "Next contest")
-  expect prompts(tab) == ["Make a threat, or yield."]
+  expect byline(tab) == "Make a threat, or yield."
 }
 
 test "after a charge, the prompt offers no greater threat" {
   tab = open_game(5)
   choose(tab, "Bellow")
   expect headline(tab) == "Yew charges, staking 12!"
-  expect prompts(tab) == ["Yield, or lock horns to compare cards."]
+  expect byline(tab) == "Yield, or lock horns to compare cards."
 }
 
 test "a winter's payout says nothing of ferns" {
@@ -96,6 +93,6 @@ test "a winter's payout says nothing of ferns" {
     play_until(seed, Style.proud.founder, it => it.season.number == 4 and it.phase == :settled)
   tab = open_game(seed, steps: steps)
   expect tab.texts(css("header dd"))[..3] == ["Winter", "Dawn", "0 energy"]
-  expect headline(tab) == verdict and prompts(tab) == [payout]
+  expect headline(tab) == verdict and byline(tab) == payout
   expect tab.texts(css(".energy")) == ["{yours} energy", "{theirs} energy"]
 }

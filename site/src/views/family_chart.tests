@@ -5,7 +5,7 @@ import ../rules/contest { Move }
 import ../rules/game { Game, Step }
 import ../rules/herd { Herd }
 import ../rules/players { play_until }
-import ../visits { choose, looks_like, open_game, pixel }
+import ../visits { choose, looks_like, open_game, open_on_phone, pixel }
 
 with test_tabs
 
@@ -166,7 +166,7 @@ test "at any width, choosing a dot leaves the chart still, and its whole caption
 test "a finger and the keys leave the chart still too, at the foot of the smallest phone's page" {
   set_time_limit(120s)
   (game, steps) = play_until(16, Style.bully.founder, it => it.phase == :finished)
-  tab = visits.open_on_phone(16, steps, width: 320, height: 568)
+  tab = open_on_phone(16, steps, width: 320, height: 568)
   tab.scroll_by(css("h1"), 0.0, 2000.0)
   chart = tab.bounding_box(css("#chart"))
   for dot in extreme_dots(game.generations) {
@@ -182,7 +182,7 @@ test "a finger and the keys leave the chart still too, at the foot of the smalle
 }
 
 test "on a phone held sideways, Tab brings the caption into view with the chart" {
-  tab = visits.open_on_phone(0, [], width: 568, height: 320)
+  tab = open_on_phone(0, [], width: 568, height: 320)
   tab.press_in(css("#place-0"), "tab")
   expect tab.is_focused(css("#chart"))
   expect tab.bounding_boxes(css("#family p, #chart")).all(it => 0.0 <= it.y <= 320.0 - it.height)

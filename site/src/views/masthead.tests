@@ -1,5 +1,5 @@
-import test_tabs { css, wait }
-import ../visits { headline, open_game }
+import test_tabs { css }
+import ../visits { headline, open_game, start_over }
 
 with test_tabs
 
@@ -13,9 +13,7 @@ test "declining a new herd keeps the game" {
 test "a new herd in the middle of a move leaves nothing of the old contest" {
   tab = open_game(5)
   tab.click("Charge")
-  tab.click("New herd")
-  tab.click("Start over")
-  wait(3s)
+  start_over(tab, pause: 3s)
   expect headline(tab) == "You go first." and tab.is_enabled("Bellow")
   plates = tab.texts(css(".plate"))
   tab.reload()

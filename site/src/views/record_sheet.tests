@@ -1,8 +1,10 @@
 import json
-import test_tabs { BrowserTab, css, open_tab, role, wait }
+import test_tabs { BrowserTab, css, role, wait }
 import ../rules/journal { Journal }
 import ../rules/players { after_payout }
-import ../visits { choose, crossed_off, headline, open_game, open_record, record_lines }
+import ../visits {
+  choose, crossed_off, headline, open_game, open_record, open_second_tab, record_lines,
+}
 
 with test_tabs
 
@@ -61,8 +63,7 @@ test "when another tab goes on to the night, any record but yours closes, and st
   (name, is_yours) = each(("Burdock", false), ("You", true))
   tab = open_game(0, steps: after_payout(0, :dusk).1)
   open_record(tab, name)
-  other = open_tab("/")
-  other.set_frame_rate(4)
+  other = open_second_tab()
   for button in ["Next contest", "Yield"] {
     choose(other, button)
     expect tab.is_visible(css("#record")) == is_yours

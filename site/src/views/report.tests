@@ -1,6 +1,6 @@
 import test_tabs { BrowserTab, css, wait }
 import ../rules/players { after_payout, play_until }
-import ../visits { choose, headline, open_game }
+import ../visits { choose, headline, open_game, open_on_phone }
 
 with test_tabs
 
@@ -78,7 +78,7 @@ test "your row of the results is in view, at the hatching and after a reload, an
 test "a finger can open a record from anywhere in its row, and your row is in view for it too" {
   set_time_limit(120s)
   seed = each(0..5)
-  tab = visits.open_on_phone(seed, after_payout(seed, :night).1 + [:go_on])
+  tab = open_on_phone(seed, after_payout(seed, :night).1 + [:go_on])
   wait(1s)
   expect is_your_row_in_view(tab) and tab.bounding_box(css("tr:has(.your-row)")).height >= 44.0
   tab.tap(css("tr:has(.your-row)"))

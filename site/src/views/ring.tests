@@ -4,7 +4,7 @@ import ../art/color { Color, hex, ink }
 import ../art/valley { light_at }
 import ../rules/game { Game }
 import ../rules/habits { Style }
-import ../rules/players { play_until, true_rival }
+import ../rules/players { after_payout, play_until, true_rival }
 import ../visits { looks_like, open_game, pixel }
 
 with test_tabs
@@ -53,7 +53,7 @@ test "the nests in front hold the calves of the first three places" {
 // With seed 0 the player has the last nest of the back row, and Ginkgo the first in front.
 test "a phone shows just your nest's name, large enough to read, and a wide screen shows them all" {
   (width, is_phone) = each((390, true), (1280, false))
-  tab = open_game(0, steps: players.after_payout(0, :night).1 + [:go_on])
+  tab = open_game(0, steps: after_payout(0, :night).1 + [:go_on])
   tab.resize(width, 1000)
   tab.set_reduced_motion(true)
   wait(500ms)
