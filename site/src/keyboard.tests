@@ -1,5 +1,6 @@
 // Whatever a pointer can find out, a keyboard can too.
 import test_tabs { BrowserTab, css, role, wait }
+import ./pixels { point_at_dot }
 import ./rules/habits { Style }
 import ./rules/players { play_until }
 import ./rules/season { Hour }
@@ -51,10 +52,10 @@ test "the arrows read each animal in the family chart as the pointer does" {
   column = each(0..3)
   tab = open_game(5, steps: play_until(5, Style.bully.founder, it => it.season.number == 3).1)
   tab.resize(1280, 1000)
-  x = tab.bounding_box(css("#chart")).width * (F64(column) + 0.5) / 13.0
+  chart = tab.bounding_box(css("#chart"))
   var captions = List<List<Text>>()
   for row in 0..36 {
-    tab.point_at(css("#chart"), x, 6.0 * F64(row) + 3.0)
+    point_at_dot(tab, chart, column, row)
     captions.push(chart_words(tab))
   }
 

@@ -3,22 +3,19 @@ import test_tabs { BrowserTab, css, wait }
 import ./art/coat { style_color }
 import ./art/color { Color }
 import ./art/valley { light_at }
+import ./pixels { looks_like, open_still, valley_colors }
 import ./rules/game { Game }
 import ./rules/habits { Style }
 import ./rules/herd { Animal, you }
 import ./rules/players { find_game, play_until, true_rival, true_rival_energy, twin_seeds }
 import ./rules/season { Hour }
-import ./visits { looks_like, open_game, pixel }
+import ./visits { open_game }
 
 with test_tabs
 
 // The colors along a level line from `left` to the picture's right edge, in the valley's own units.
 fn scan(tab: BrowserTab, y: Int, left: Int, gap: Int) -> List<Color> {
-  box = tab.bounding_box(css("#arena"))
-  zoom = box.width / 920.0
-  List.filled_by((460 - left) / gap, i => {
-    pixel(tab, "#arena", box.width / 2.0 + F64(left + i * gap) * zoom, box.height + F64(y) * zoom)
-  })
+  valley_colors(tab, List.filled_by((460 - left) / gap, i => F64(left + i * gap)), F64(y))
 }
 
 // The colors at a grid of points over the rival's half of the ring.
@@ -64,20 +61,12 @@ test "a rival looks the same whether it holds a 1 or a 10, until horns meet" {
   expect words_of(weak) != words_of(strong) and rival_pixels(weak) != rival_pixels(strong)
 }
 
-fn open_still(is_wanted: fn(Game) -> Bool, browser: Str = "tab") -> BrowserTab {
-  found = find_game(is_wanted)
-  tab = open_game(found.seed, steps: found.steps, browser: browser)
-  tab.resize(1280, 1000)
-  tab.set_reduced_motion(true)
-  wait(500ms)
-  tab
-}
-
 // By now a rival can be the player's kin. The player opens, so it hasn't moved yet.
 fn is_third_night(game: Game) -> Bool { game.season.number == 3 and game.season.hour == :night }
 
 fn meet_at_night(browser: Str, is_wanted: fn(Animal) -> Bool) -> BrowserTab {
-  open_still(game => is_third_night(game) and is_wanted(true_rival(game)), browser: browser)
+  found = find_game(game => is_third_night(game) and is_wanted(true_rival(game)))
+  open_still(found.seed, found.steps, browser: browser)
 }
 
 test "at night a rival looks the same whatever its style, and whether or not it's kin" {
@@ -94,7 +83,8 @@ test "at night a rival looks the same whatever its style, and whether or not it'
 test "the distant pairs show their styles at dusk, and none at night" {
   set_time_limit(120s)
   hour = each(Hour.dusk, Hour.night)
-  tab = open_still(game => game.season.hour == hour)
+  found = find_game(game => game.season.hour == hour)
+  tab = open_still(found.seed, found.steps)
   tint = light_at(hour).tint
 
   // These lines run through the frills of the three rows.
@@ -109,7 +99,8 @@ test "the distant pairs show their styles at dusk, and none at night" {
 }
 
 test "at night the standings name nobody but the player" {
-  tab = open_still(is_third_night)
+  found = find_game(is_third_night)
+  tab = open_still(found.seed, found.steps)
   expect tab.count(css("#standings li[data-tip^='Someone: ']")) == 35
   expect tab.count(css("#standings li[data-tip^='You: ']")) == 1
 }

@@ -2,7 +2,6 @@
 // read what it shows.
 import json
 import test_tabs { BrowserTab, css, open_blank_tab, wait }
-import ./art/color { Color }
 import ./rules/game { Step }
 import ./rules/journal { Journal }
 
@@ -83,15 +82,4 @@ pub fn open_record(tab: BrowserTab, name: Str) {
 // The cells of each line of the record that's open.
 pub fn record_lines(tab: BrowserTab) -> List<Text> {
   tab.texts(css("#record td")).chunks(5).map(cells => cells.join(" | "))
-}
-
-pub fn pixel(tab: BrowserTab, canvas: Str, x: F64, y: F64) -> Color {
-  found = tab.color_at(css(canvas), x, y)
-  Color { red: F64(found.r), green: F64(found.g), blue: F64(found.b) }
-}
-
-// A pixel's parts are rounded, so it seldom equals a mixed color.
-pub fn looks_like(found: Color, wanted: Color) -> Bool {
-  error = found - wanted
-  error.red.abs() + error.green.abs() + error.blue.abs() < 6.0
 }

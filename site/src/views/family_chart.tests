@@ -1,26 +1,23 @@
 import test_tabs { BrowserTab, css, wait }
 import ../art/coat { style_color }
 import ../art/color { hex, ink, ivory }
+import ../pixels { dot_position, looks_like, pixel, point_at_dot }
 import ../rules/contest { Move }
 import ../rules/game { Game, Step }
 import ../rules/herd { Herd }
 import ../rules/players { play_until }
-import ../visits { choose, looks_like, open_game, open_on_phone, pixel }
+import ../visits { choose, open_game, open_on_phone }
 
 with test_tabs
-
-// There are 13 columns, and 36 rows of 6 pixels.
-fn position(tab: BrowserTab, column: Int, row: Int) -> (F64, F64) {
-  (tab.bounding_box(css("#chart")).width * (F64(column) + 0.5) / 13.0, 6.0 * F64(row) + 3.0)
-}
 
 test "when the eggs hatch, the chart gains a dot of the right color for each calf" {
   (hatched, steps) = play_until(5, Style.bully.founder, game => game.phase == :hatching)
   tab = open_game(5, steps: steps[..steps.size - 1])
   choose(tab, "Hatch the eggs")
-  x = position(tab, 1, 0).0
-  dots = List.filled_by(35, i => pixel(tab, "#chart", x, 6.0 * F64(i) + 9.0))
-  bands = List.filled_by(35, i => pixel(tab, "#chart", x + 20.0, 6.0 * F64(i) + 9.0))
+  chart = tab.bounding_box(css("#chart"))
+  positions = List.filled_by(35, i => dot_position(chart, 1, i + 1))
+  dots = positions.map(((x, y)) => pixel(tab, "#chart", x, y))
+  bands = positions.map(((x, y)) => pixel(tab, "#chart", x + 20.0, y))
   calves = hatched.youngest()
   expect dots.count(dot => dot == ivory) == hatched.score()
   for kind in Style.all {
@@ -36,15 +33,15 @@ test "pointing at a founder names it, and counts its generation" {
   (game, steps) = play_until(5, Style.bully.founder, it => it.season.number == 3)
   tab = open_game(5, steps: steps)
   tab.resize(1280, 1000)
-  (x, y) = position(tab, 0, 1)
-  tab.point_at(css("#chart"), x, y)
+  chart = tab.bounding_box(css("#chart"))
+  point_at_dot(tab, chart, 0, 1)
   expect tab.texts(css("#family p"))
     == ["{game.generations[0].animals[2].name}, bully. One of the founders."]
   expect tab.texts(css("#family ul li"))
     == ["Bully 9", "Coward 9", "Proud 8", "Stubborn 9", "Your kin 0"]
 
   // A season that's still to come has nobody to name.
-  tab.point_at(css("#chart"), position(tab, 9, 1).0, y)
+  point_at_dot(tab, chart, 9, 1)
   wait(250ms)
   expect tab.texts(css("#family .shown")) == ["3 autumn"]
 }
@@ -53,19 +50,17 @@ test "pointing at a calf lights up its own ancestors, and nobody else" {
   (game, steps) = play_until(5, Style.bully.founder, it => it.season.number == 4)
   tab = open_game(5, steps: steps)
   tab.resize(1280, 1000)
-  (x, y) = position(tab, 3, 20)
-  tab.point_at(css("#chart"), x, y)
+  chart = tab.bounding_box(css("#chart"))
+  point_at_dot(tab, chart, 3, 20)
   wait(250ms)
   layout = lay_out(game.generations)
   var ancestor = some(layout[3][20].seat)
   for column in reverse 0..=3 {
     seat = ancestor else panic("only a founder has no parent")
-    middle = position(tab, column, 0).0
     var lit = List<Int>()
     for row, member in layout[column] {
-      if pixel(tab, "#chart", middle, 6.0 * F64(row) + 3.0) == hex(0x6df5b5) {
-        lit.push(member.seat)
-      }
+      (x, y) = dot_position(chart, column, row)
+      if pixel(tab, "#chart", x, y) == hex(0x6df5b5) { lit.push(member.seat) }
     }
 
     expect lit == [seat]
@@ -94,7 +89,7 @@ fn two_seasons(seed: Int, moves: [Move]) -> List<Step> {
 
 fn expect_steady_caption(tab: BrowserTab, column: Int, row: Int, caption: Str) {
   chart = tab.bounding_box(css("#chart"))
-  (x, y) = position(tab, column, row)
+  (x, y) = dot_position(chart, column, row)
   for nudge in [0.0, -1.0, 1.0] {
     tab.point_at(css("#chart"), x + nudge, y)
     expect tab.bounding_box(css("#chart")) == chart and tab.texts(css("#family p")) == [caption]
@@ -152,11 +147,7 @@ test "at any width, choosing a dot leaves the chart still, and its whole caption
     tab.resize(width, 1400)
     chart = tab.bounding_box(css("#chart"))
     for dot in dots {
-      tab.point_at(
-        css("#chart"),
-        chart.width * (F64(dot.column) + 0.5) / 13.0,
-        6.0 * F64(dot.row) + 3.0,
-      )
+      point_at_dot(tab, chart, dot.column, dot.row)
       expect tab.bounding_box(css("#chart")) == chart
       expect_whole_caption(tab)
     }
@@ -170,7 +161,7 @@ test "a finger and the keys leave the chart still too, at the foot of the smalle
   tab.scroll_by(css("h1"), 0.0, 2000.0)
   chart = tab.bounding_box(css("#chart"))
   for dot in extreme_dots(game.generations) {
-    (x, y) = position(tab, dot.column, dot.row)
+    (x, y) = dot_position(chart, dot.column, dot.row)
     tab.finger_down(css("#chart"), x, y)
     tab.finger_up()
     for key in ["down", "left", "end"] {
