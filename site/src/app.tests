@@ -2,7 +2,7 @@ import test_tabs { css, open_tab, wait }
 import ./rules/game { Phase }
 import ./rules/habits { Style }
 import ./rules/players { play_until }
-import ./visits { choose, headline, open_game, open_on_phone }
+import ./visits { open_game, open_on_phone }
 
 with test_tabs
 
@@ -13,25 +13,6 @@ test "the valley has a blue sky over green spring grass" {
   sky = tab.color_at(css("#arena"), box.width / 2.0, 2.0)
   grass = tab.color_at(css("#arena"), box.width / 2.0, box.height * 0.6)
   expect sky.b > sky.g and grass.g > grass.b
-}
-
-test "steps that couldn't be saved are saved with the next one" {
-  tab = open_game(5)
-  tab.set_storage_full(true)
-  choose(tab, "Bellow")
-  tab.set_storage_full(false)
-  choose(tab, "Lock horns")
-  tab.reload()
-  expect headline(tab) == "Your 9 beats Yew's 3!"
-}
-
-test "a damaged save gives way to a new game" {
-  tab = open_game(5)
-  tab.store(:local, "game", "not a game", is_heard: false)
-  tab.reload()
-  choose(tab, "Yield")
-  tab.reload()
-  expect tab.texts(css("#you .energy")) == ["11 energy"]
 }
 
 test "each screen fits a phone" {

@@ -54,6 +54,9 @@ pub fn morning_save(edition: Int, more: List<Str> = []) -> Text {
   `{"edition":` + "{edition}" + `,"seed":0,"steps":[` + steps + "]}"
 }
 
+// A tab misses the others' saves while it's frozen, or in the browser's back/forward cache.
+pub fn save_unheard(tab: BrowserTab, text: Str) { tab.store(:local, "game", text, is_heard: false) }
+
 pub fn choose(tab: BrowserTab, button: Str) {
   tab.click(button)
   wait(until_payout)
@@ -64,6 +67,8 @@ pub fn start_over(tab: BrowserTab, pause: Duration = until_payout) {
   tab.click("Start over")
   wait(pause)
 }
+
+pub fn notices(tab: BrowserTab) -> List<Text> { tab.texts(css("main > .alert")) }
 
 pub fn headline(tab: BrowserTab) -> Text { tab.texts(css(".controls strong")).join("") }
 

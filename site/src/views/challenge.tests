@@ -5,10 +5,7 @@ import ../rules/habits { Style }
 import ../rules/journal { Journal }
 import ../rules/players { after_challenge, after_payout, find_game, play_on, play_until }
 import ../rules/season { Hour }
-import ../visits {
-  byline, choose, crossed_off, headline, morning_save, open_game, open_on_phone, open_record,
-  open_save, open_second_tab, record_lines,
-}
+import ../visits { byline, choose, crossed_off, headline, morning_save, open_game, open_on_phone, open_record, open_save, open_second_tab, record_lines, save_unheard }
 
 with test_tabs
 
@@ -318,7 +315,7 @@ test "the list closes when another tab takes the challenge" {
 test "a challenge in a tab that's behind only brings it up to date" {
   tab = open_after(:dawn)
   newest = json.encode(Journal(0, steps: after_payout(0, :morning).1))
-  tab.store(:local, "game", newest, is_heard: false)
+  save_unheard(tab, newest)
   challenge(tab, "Gorse")
   expect tab.stored(:local, "game") == newest
   expect tab.is_visible("Contest 2 of 5") and status(tab) == unspent

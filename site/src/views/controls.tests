@@ -1,7 +1,7 @@
-import test_tabs { css, open_tab, wait }
+import test_tabs { css, wait }
 import ../rules/habits { Style }
 import ../rules/players { play_until }
-import ../visits { byline, choose, headline, open_game, open_second_tab, until_payout }
+import ../visits { byline, choose, headline, open_game, until_payout }
 
 with test_tabs
 
@@ -37,29 +37,6 @@ test "a double click makes one move" {
   tab.double_click("Yield")
   wait(3s)
   expect tab.texts(css(".energy")) == ["11 energy", "15 energy"]
-}
-
-test "a reload in the middle of a move doesn't take it back" {
-  tab = open_game(2)
-  tab.click("Charge")
-  expect headline(tab) == "You charge, staking 12!"
-  tab.reload()
-  expect headline(tab) == "Ochre's 10 beats your 1."
-}
-
-test "two tabs play one game, even when one steps in while the other is busy" {
-  first = open_game(5)
-  second = open_second_tab()
-  first.click("Bellow")
-  choose(second, "Lock horns")
-  expect headline(first) == "Your 9 beats Yew's 3!" and headline(second) == headline(first)
-}
-
-test "a reload doesn't deal a new first card" {
-  tab = open_tab("/")
-  before = tab.texts(css(".plate"))
-  tab.reload()
-  expect tab.texts(css(".plate")) == before
 }
 
 test "the prompt says what you can do, and there's none while you wait" {

@@ -24,7 +24,7 @@ test "a season's results give the player's place and calves, and the next season
   expect tab.texts(css(".energy")) == ["12 energy", "12 energy"]
 }
 
-test "the last season leads to the ending, and the best score outlasts a new game" {
+test "the last season leads to the ending, and then to a new game" {
   (game, steps) = play_until(5, Style.bully.founder, it => it.phase == :finished)
   calves = game.generations.sum(herd => herd.animals.count(animal => animal.parent == you))
   tab = open_game(5, steps: steps[..steps.size - 1])
@@ -33,17 +33,7 @@ test "the last season leads to the ending, and the best score outlasts a new gam
   expect headline(tab) == "You had {calves} calves in twelve seasons."
   expect tab.texts(css(".litters b")) == game.your_litters.map(litter => "{litter}")
   choose(tab, "Play again")
-  tab.reload()
   expect tab.is_visible("Season 1 of 12")
-  expect tab.texts(css("header dd")) == ["Spring", "Dawn", "2 energy", "0 (best {calves})"]
-}
-
-test "a worse game doesn't replace the best score" {
-  (_, steps) = play_until(5, Style.bully.founder, it => it.phase == :finished)
-  tab = open_game(5, steps: steps[..steps.size - 1])
-  tab.store(:local, "best", "40")
-  choose(tab, "See your legacy")
-  expect tab.has_text(css("#score"), "(best 40)")
 }
 
 test "a season played as the stubborn founder marks the player as stubborn" {

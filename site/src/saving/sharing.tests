@@ -1,18 +1,63 @@
-// One tab among others, whose storage fills up and is freed, against a model of what it promises.
-// Each step is saved unless the page has told of a refusal, and no newer game is written over.
+// All of a browser's tabs play one game, and none writes over a newer one.
 import json
 import random
 import test_tabs { BrowserTab, css, wait }
-import ./lore
-import ./rules/habits { Style }
-import ./rules/herd { you }
-import ./rules/journal { Journal }
-import ./rules/players { after_payout, step_by }
-import ./visits { open_game, start_over, until_payout }
-import ./words
+import ../lore
+import ../rules/game { Phase }
+import ../rules/habits { Style }
+import ../rules/herd { you }
+import ../rules/journal { Journal }
+import ../rules/players { after_payout, play_until, step_by }
+import ../visits {
+  choose, headline, open_game, open_second_tab, save_unheard, start_over, until_payout,
+}
+import ../words
 
 with test_tabs
 
+test "two tabs play one game, even when one steps in while the other is busy" {
+  first = open_game(5)
+  second = open_second_tab()
+  first.click("Bellow")
+  choose(second, "Lock horns")
+  expect headline(first) == "Your 9 beats Yew's 3!" and headline(second) == headline(first)
+}
+
+// The player holds a 9 with seed 5, and a 1 with seed 2.
+test "a charge in a tab that's behind isn't made with another game's card" {
+  tab = open_game(5)
+  save_unheard(tab, json.encode(Journal(2)))
+  choose(tab, "Charge")
+  tab.reload()
+  expect headline(tab) == "You go first."
+}
+
+fn first_steps(seed: Int, count: Int) -> Journal {
+  steps = play_until(seed, Style.bully.founder, game => game.phase == :finished).1
+  Journal(seed, steps: steps[..min(count, steps.size)])
+}
+
+test "any button in a tab that's behind only brings it up to date" {
+  set_time_limit(120s)
+  phase = Phase.all[each(0..Phase.all.size)]
+  shown = play_until(5, Style.bully.founder, game => game.phase == phase).1
+
+  // Another tab has taken one step or many, or has started over, and may have got just as far.
+  (seed, count) = each((5, shown.size + 1), (5, shown.size + 40), (6, 0), (6, shown.size))
+  if seed == 5 and phase == :finished { return }
+  newest = first_steps(seed, count)
+  tab = open_game(5, steps: shown)
+  save_unheard(tab, json.encode(newest))
+  choose(tab, css(".buttons button:first-child"))
+  expect tab.stored(:local, "game") == json.encode(newest)
+  caught_up = tab.texts(css("header, .contest"))
+  tab.reload()
+  expect tab.texts(css("header, .contest")) == caught_up
+}
+
+// The rest holds one tab to a model of what it promises, as other tabs save and the storage fills
+// up and is freed. Each step is saved unless the page has told of a refusal, and no newer game is
+// written over.
 type Event = step | start_over | fill_or_free | dismiss | other_saves(is_heard: Bool) | reload
 
 data Model {

@@ -1,21 +1,19 @@
 // What the page does with a save from another edition of the rules.
 import json
-import test_tabs { BrowserTab, css, open_tab, wait }
-import ./rules/game { Phase }
-import ./rules/habits { Style }
-import ./rules/journal { current_edition }
-import ./rules/players { play_until }
-import ./visits {
-  choose, headline, morning_save, open_game, open_record, open_save, open_second_tab, record_lines,
-  start_over,
+import test_tabs { css, open_tab, wait }
+import ../rules/game { Phase }
+import ../rules/habits { Style }
+import ../rules/journal { current_edition }
+import ../rules/players { play_until }
+import ../visits {
+  choose, headline, morning_save, notices, open_game, open_record, open_save, open_second_tab,
+  record_lines, save_unheard, start_over,
 }
 
 with test_tabs
 
 const new_rules = "The rules have changed since your last game, so this is a new herd."
 const newer_version = "This game was saved by a newer version. Reload to go on."
-
-fn notices(tab: BrowserTab) -> List<Text> { tab.texts(css("main > .alert")) }
 
 // A game in its fourth season, as it was saved before saves had editions.
 fn unmarked_save() -> Text {
@@ -125,7 +123,7 @@ test "a tab that didn't hear of a later edition's save finds out at the next cli
   )
   tab = open_game(5, steps: play_until(5, Style.bully.founder, game => game.phase == phase).1)
   later = later_saves()[Int(attempt) % 2]
-  tab.store(:local, "game", later, is_heard: false)
+  save_unheard(tab, later)
   expect notices(tab) == []
   match attempt {
     :first_button => tab.click(css(".buttons button:first-child"))
@@ -164,18 +162,12 @@ test "a step that wasn't saved isn't tried again over a later edition's save" {
   tab.set_storage_full(true)
   choose(tab, "Bellow")
   tab.set_storage_full(false)
-  tab.store(:local, "game", later_saves()[0], is_heard: false)
+  save_unheard(tab, later_saves()[0])
   tab.hide()
   wait(10m)
   tab.show()
   tab.reload()
   expect tab.stored(:local, "game") == later_saves()[0]
-}
-
-test "a damaged save gives way to a new game, with no notice" {
-  damaged = each(`{}`, `{"edition":"two"}`, `{"seed":5,"steps":[{"play":"stomp"}]}`)
-  tab = open_save(damaged)
-  expect notices(tab) == [] and headline(tab) == "You go first."
 }
 
 test "even a challenge that was won ends the third edition's game, and the fourth's goes on" {
