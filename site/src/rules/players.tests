@@ -1,6 +1,6 @@
 // Stand-ins for the player, which other tests share.
 import ./contest { Card }
-import ./game { Game, Step }
+import ./game { Game, Phase, Step }
 import ./habits { Habits, Style }
 import ./herd { Animal, Seat }
 import ./journal { Journal }
@@ -51,6 +51,11 @@ pub fn after_challenge(seed: Int, hour: Hour, name: Str) -> (Game, List<Step>) {
   expect game.step(step)
   game.catch_up()
   (game, steps + [step])
+}
+
+// Plays on as the proud founder.
+pub fn play_to(game: Game, phase: Phase) -> Game {
+  play_on(game, Style.proud.founder, it => it.phase == phase).0
 }
 
 pub fn whole_game(seed: Int, habits: Habits) -> Game {

@@ -1,7 +1,8 @@
 // All of a browser's tabs play one game, and none writes over a newer one.
 import json
 import random
-import test_tabs { BrowserTab, css, wait }
+import test_tabs { BrowserTab, css, role, wait }
+import ../challenger { challenge, open_after, status, under_way, unspent }
 import ../lore
 import ../rules/game { Phase }
 import ../rules/habits { Style }
@@ -9,7 +10,7 @@ import ../rules/herd { you }
 import ../rules/journal { Journal }
 import ../rules/players { after_payout, play_until, step_by }
 import ../visits {
-  choose, headline, open_game, open_second_tab, save_unheard, start_over, until_payout,
+  choose, headline, open_game, open_record, open_second_tab, save_unheard, start_over, until_payout,
 }
 import ../words
 
@@ -53,6 +54,45 @@ test "any button in a tab that's behind only brings it up to date" {
   caught_up = tab.texts(css("header, .contest"))
   tab.reload()
   expect tab.texts(css("header, .contest")) == caught_up
+}
+
+test "a challenge in a tab that's behind only brings it up to date" {
+  tab = open_after(:dawn)
+  newest = json.encode(Journal(0, steps: after_payout(0, :morning).1))
+  save_unheard(tab, newest)
+  challenge(tab, "Gorse")
+  expect tab.stored(:local, "game") == newest
+  expect tab.is_visible("Contest 2 of 5") and status(tab) == unspent
+}
+
+test "the list closes when another tab takes the challenge" {
+  set_time_limit(120s)
+  tab = open_after(:dawn)
+  tab.click("Challenge…")
+  other = open_second_tab()
+  challenge(other, "Gorse")
+  expect tab.count(css("dialog")) == 0 and status(tab) == under_way
+  expect tab.texts(css(".plate")) == other.texts(css(".plate"))
+}
+
+test "when another tab goes on to the night, any record but yours closes, and stays closed" {
+  set_time_limit(120s)
+  (name, is_yours) = each(("Burdock", false), ("You", true))
+  tab = open_game(0, steps: after_payout(0, :dusk).1)
+  open_record(tab, name)
+  other = open_second_tab()
+  for button in ["Next contest", "Yield"] {
+    choose(other, button)
+    expect tab.is_visible(css("#record")) == is_yours
+  }
+}
+
+test "a record closes when another tab starts a new herd" {
+  tab = open_game(0)
+  open_record(tab, "Gorse")
+  expect tab.is_visible(role(:dialog, "Gorse's record"))
+  tab.store(:local, "game", json.encode(Journal(1)))
+  expect tab.count(css("dialog")) == 0
 }
 
 // The rest holds one tab to a model of what it promises, as other tabs save and the storage fills

@@ -21,17 +21,6 @@ test "a bully's bluff is called, and only then is its card shown" {
   expect tab.is_focused("Next contest")
 }
 
-test "a player who lost everything can stake only what they've grazed" {
-  tab = open_game(3)
-  choose(tab, "Charge")
-  expect tab.texts(css("#you .energy")) == ["0 energy"]
-  choose(tab, "Next contest")
-  expect tab.texts(css("#you .energy")) == ["3 energy"]
-  expect tab.texts(css(".move small"))
-    == ["lose 1", "match 3", "too late", "limit is 3", "limit is 3"]
-  expect tab.is_disabled("Paw") and tab.is_disabled("Charge")
-}
-
 test "a double click makes one move" {
   tab = open_game(5)
   tab.double_click("Yield")

@@ -1,10 +1,6 @@
-import json
 import test_tabs { BrowserTab, css, role, wait }
-import ../rules/journal { Journal }
 import ../rules/players { after_payout }
-import ../visits {
-  choose, crossed_off, headline, open_game, open_record, open_second_tab, record_lines,
-}
+import ../visits { choose, crossed_off, headline, open_game, open_record, record_lines }
 
 with test_tabs
 
@@ -56,26 +52,6 @@ test "in the night's contest only your own record opens" {
   choose(tab, "Yield")
   open_record(tab, "Burdock")
   expect record_lines(tab).size == 5 and crossed_off(tab, "#record") == ["5–6"]
-}
-
-test "when another tab goes on to the night, any record but yours closes, and stays closed" {
-  set_time_limit(120s)
-  (name, is_yours) = each(("Burdock", false), ("You", true))
-  tab = open_game(0, steps: after_payout(0, :dusk).1)
-  open_record(tab, name)
-  other = open_second_tab()
-  for button in ["Next contest", "Yield"] {
-    choose(other, button)
-    expect tab.is_visible(css("#record")) == is_yours
-  }
-}
-
-test "a record closes when another tab starts a new herd" {
-  tab = open_game(0)
-  open_record(tab, "Gorse")
-  expect tab.is_visible(role(:dialog, "Gorse's record"))
-  tab.store(:local, "game", json.encode(Journal(1)))
-  expect tab.count(css("dialog")) == 0
 }
 
 test "the results open the records of the season that has ended" {
