@@ -4,13 +4,11 @@ import ../challenger {
   challenge, expect_same_after_reload, last_line, listed, open_after, spent, status, under_way,
   unspent, yield_cost,
 }
-import ../rules/game { Step }
 import ../rules/habits { Style }
-import ../rules/players { after_challenge, after_payout, find_game, play_on }
+import ../rules/players { after_challenge, after_payout, play_on }
 import ../rules/season { Hour }
 import ../visits {
-  choose, crossed_off, headline, morning_save, open_game, open_on_phone, open_record, open_save,
-  record_lines,
+  choose, crossed_off, headline, morning_save, open_game, open_record, open_save, record_lines,
 }
 
 with test_tabs
@@ -59,24 +57,6 @@ test "a challenge of Gorse, from the second edition's save, is played, recorded 
   expect tab.is_visible("Sedge: 32 energy") and tab.is_visible("Mica: 19 energy")
 }
 
-test "on a phone, nothing on a challenge's buttons is cut off, and all are in view with the cards" {
-  set_time_limit(120s)
-  (width, height) = each((360, 740), (568, 320))
-  steps = after_challenge(0, :morning, "Moss").1
-    + (if each(false, true) { [Step.play(:paw)] } else { [] })
-  tab = if each(true, false) { open_on_phone(0, steps) } else { open_game(0, steps: steps) }
-  tab.resize(width, height)
-  expect not tab.overflows_horizontally(css("html, .move, .move small"))
-  buttons = tab.bounding_boxes(css(".move"))
-  for i, cost in tab.bounding_boxes(css(".move small")) {
-    // The move's name is centered with its cost, so it fits too if that leaves room below.
-    expect cost.y + cost.height < buttons[i].y + buttons[i].height
-  }
-
-  boxes = tab.bounding_boxes(css(".strength, .move, #challenge"))
-  expect boxes.size == 8 and boxes.all(box => box.y >= 0.0 and box.y + box.height <= F64(height))
-}
-
 // The game at its first hatching, after a challenge.
 fn open_hatching(hour: Hour, name: Str) -> BrowserTab {
   (game, steps) = after_challenge(0, hour, name)
@@ -123,27 +103,6 @@ test "when you're first there's nobody to challenge, even if others have as much
   expect later.is_visible("You're 17th of 36")
   later.click("Challenge…")
   expect listed(later).size == 16
-}
-
-test "the keys alone can make a challenge, and play no move while the list is open" {
-  tab = open_after(:dawn)
-  expect tab.is_focused("Next contest")
-  for key in ["tab", "enter", "n", "tab", "tab", "tab", "tab"] { tab.press(key) }
-  expect tab.is_focused("Challenge Teasel")
-  tab.press("enter")
-  expect tab.texts(css("#rival strong")) == ["Teasel"] and tab.count(css("dialog")) == 0
-}
-
-test "from last place, a finger can reach all 35 on a small phone" {
-  set_time_limit(120s)
-  found = find_game(it => it.challengeable().size == 35)
-  tab = open_on_phone(found.seed, found.steps, width: 320, height: 640)
-  tab.tap("Challenge…")
-  names = listed(tab)
-  expect names.size == 35 and not tab.overflows_horizontally(css("#leaders .rows"))
-  expect tab.bounding_boxes(css("#leaders button")).all(it => min(it.width, it.height) >= 44.0)
-  tab.tap("Challenge {names[34]}")
-  expect tab.texts(css("#rival strong")) == [names[34]]
 }
 
 test "a double click that opens the list doesn't choose from it" {

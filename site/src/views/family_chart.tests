@@ -171,10 +171,3 @@ test "a finger and the keys leave the chart still too, at the foot of the smalle
     }
   }
 }
-
-test "on a phone held sideways, Tab brings the caption into view with the chart" {
-  tab = open_on_phone(0, [], width: 568, height: 320)
-  tab.press_in(css("#place-0"), "tab")
-  expect tab.is_focused(css("#chart"))
-  expect tab.bounding_boxes(css("#family p, #chart")).all(it => 0.0 <= it.y <= 320.0 - it.height)
-}

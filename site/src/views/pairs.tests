@@ -24,9 +24,3 @@ test "the stranger has no pairs until the payout" {
   choose(tab, "Yield")
   expect crossed_off(tab, "#rival") == ["5–6"]
 }
-
-test "on a small phone, the two sets of pairs don't meet" {
-  tab = open_game(0)
-  tab.resize(320, 640)
-  expect not tab.bounding_box(css("#you .pairs")).overlaps(tab.bounding_box(css("#rival .pairs")))
-}

@@ -67,16 +67,6 @@ test "the results open the records of the season that has ended" {
   expect tab.is_visible(role(:dialog, "Burdock's record"))
 }
 
-test "the keys open a bar's record, and come back to the bar" {
-  tab = open_game(0, steps: after_payout(0, :dawn).1)
-  tab.focus(css("#place-0"))
-  tab.press("right")
-  tab.press(each("enter", "space"))
-  expect tab.is_visible(role(:dialog, "Fennel's record"))
-  tab.press("escape")
-  expect tab.count(css("dialog")) == 0 and tab.is_focused(css("#place-1"))
-}
-
 test "an empty record says why it has no lines" {
   tab = open_game(0)
   open_record(tab, "Gorse")

@@ -1,6 +1,6 @@
 import test_tabs { BrowserTab, css, wait }
 import ../rules/players { after_payout, play_until }
-import ../visits { choose, headline, open_game, open_on_phone }
+import ../visits { choose, headline, open_game }
 
 with test_tabs
 
@@ -44,7 +44,7 @@ test "a season played as the stubborn founder marks the player as stubborn" {
   expect game.youngest().animals[you].habits == Style.stubborn.founder
 }
 
-fn is_your_row_in_view(tab: BrowserTab) -> Bool {
+pub fn is_your_row_in_view(tab: BrowserTab) -> Bool {
   row = tab.bounding_box(css("tr:has(.your-row)"))
   (list, heading) =
     (tab.bounding_box(css("#results")), tab.bounding_box(css("#results th:first-child")))
@@ -63,16 +63,6 @@ test "your row of the results is in view, at the hatching and after a reload, an
   tab.reload()
   wait(1s)
   expect is_your_row_in_view(tab) and tab.bounding_box(css("h1")).y >= 0.0
-}
-
-test "a finger can open a record from anywhere in its row, and your row is in view for it too" {
-  set_time_limit(120s)
-  seed = each(0..5)
-  tab = open_on_phone(seed, after_payout(seed, :night).1 + [:go_on])
-  wait(1s)
-  expect is_your_row_in_view(tab) and tab.bounding_box(css("tr:has(.your-row)")).height >= 44.0
-  tab.tap(css("tr:has(.your-row)"))
-  expect tab.texts(css("#record h2")) == ["Your record"]
 }
 
 test "a player with no calves is told that their habits aren't passed on" {

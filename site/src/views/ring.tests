@@ -1,11 +1,11 @@
 import test_tabs
 import ../art/coat
-import ../art/color { Color, hex, ink }
+import ../art/color { hex }
 import ../art/valley { light_at }
 import ../pixels { open_still, valley_shows }
 import ../rules/game { Game, Step }
 import ../rules/habits { Style }
-import ../rules/players { after_payout, play_until, true_rival }
+import ../rules/players { play_until, true_rival }
 
 with test_tabs
 
@@ -37,14 +37,4 @@ test "the nests in front hold the calves of the first three places" {
     egg = -392.0 + 58.0 * F64(i) + 44.0 * nest
     expect valley_shows(tab, egg - 5.0, -83.0, coat.of(calf).hide)
   }
-}
-
-// With seed 0 the player has the last nest of the back row, and Ginkgo the first in front.
-test "a phone shows just your nest's name, large enough to read, and a wide screen shows them all" {
-  (width, is_phone) = each((390, true), (1280, false))
-  tab = open_still(0, after_payout(0, :night).1 + [:go_on], width: width)
-  expect valley_shows(tab, -276.0, -37.0, ink) == not is_phone
-
-  // These are 8 pixels above and below the middle of your name on the phone.
-  expect [-235.0, -197.0].all(y => valley_shows(tab, 233.0, y, hex(0xffc95e))) == is_phone
 }

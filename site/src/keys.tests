@@ -1,12 +1,59 @@
-// Whatever a pointer can find out, a keyboard can too.
+// Whatever a pointer can do or find out, a keyboard can too.
 import test_tabs { BrowserTab, css, role, wait }
+import ./challenger { open_after }
 import ./pixels { point_at_dot }
 import ./rules/habits { Style }
-import ./rules/players { play_until }
+import ./rules/players { after_payout, play_until }
 import ./rules/season { Hour }
-import ./visits { open_game }
+import ./visits { headline, open_game }
 
 with test_tabs
+
+test "keys play a contest, and do nothing out of turn" {
+  tab = open_game(5)
+  tab.press("l")
+  tab.press("n")
+  expect headline(tab) == "You go first."
+  tab.press("b")
+  wait(1500ms)
+
+  // Yew's charge is still being acted out.
+  tab.press("y")
+  wait(600ms)
+  tab.press("l")
+  wait(1100ms)
+  expect headline(tab) == "Your 9 beats Yew's 3!"
+  tab.press("n")
+  expect tab.is_visible("Contest 2 of 5")
+}
+
+test "a key makes no move while the rules are open" {
+  tab = open_game(5)
+  tab.click("How to play")
+  expect tab.has_text(css("dialog"), "bellow (3), paw (6) or charge (12)")
+  tab.press("c")
+  tab.click("Back to the herd")
+  expect headline(tab) == "You go first."
+}
+
+test "the keys alone can make a challenge, and play no move while the list is open" {
+  tab = open_after(:dawn)
+  expect tab.is_focused("Next contest")
+  for key in ["tab", "enter", "n", "tab", "tab", "tab", "tab"] { tab.press(key) }
+  expect tab.is_focused("Challenge Teasel")
+  tab.press("enter")
+  expect tab.texts(css("#rival strong")) == ["Teasel"] and tab.count(css("dialog")) == 0
+}
+
+test "the keys open a bar's record, and come back to the bar" {
+  tab = open_game(0, steps: after_payout(0, :dawn).1)
+  tab.focus(css("#place-0"))
+  tab.press("right")
+  tab.press(each("enter", "space"))
+  expect tab.is_visible(role(:dialog, "Fennel's record"))
+  tab.press("escape")
+  expect tab.count(css("dialog")) == 0 and tab.is_focused(css("#place-1"))
+}
 
 fn tab_into(tab: BrowserTab, panel: Str) {
   for _ in 0..12 {
