@@ -9,7 +9,7 @@ import ../rules/record { Record }
 import ../words
 import ./pairs { Pairs }
 import ./record_sheet { RecordLink }
-import ./rival { StyleName }
+import ./style_name { StyleName }
 
 // This is only drawn while there's someone to challenge, so the list closes if another tab goes on.
 pub view ChallengeButton() {

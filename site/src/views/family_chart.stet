@@ -10,7 +10,7 @@ import ../rules/game { season_count }
 import ../rules/habits { Style }
 import ../rules/herd { herd_size }
 import ../rules/season { weather_of }
-import ./rival { StyleName }
+import ./style_name { StyleName }
 
 var pointed: Spot? = none
 

@@ -8,7 +8,7 @@ import ../rules/habits { Style }
 import ../rules/herd { herd_size, litters }
 import ../rules/season { grazing, starting_energy }
 import ../words
-import ./rival { StyleName }
+import ./style_name { StyleName }
 
 pub view Help(on.close) {
   <dialog.Dialog class="help" aria-label="The rules" on.close={on.close()}>

@@ -7,7 +7,7 @@ import ../rules/herd { Herd, Seat, you }
 import ../rules/record { Line, Record }
 import ../words
 import ./pairs { Pairs }
-import ./rival { StyleName }
+import ./style_name { StyleName }
 
 var opened: Seat? = none
 live herd = play.current.season.herd

@@ -2,15 +2,14 @@
 import browser
 import fields
 import extra/data_table
-import ../lore
 import ../play
 import ../rules/game { Game }
 import ../rules/habits { Style }
 import ../rules/herd { Seat, herd_size, litter_at, standings, you }
 import ./record_sheet { RecordLink }
-import ./rival { StyleName }
+import ./style_name { StyleName }
 
-data Placing { place: Int, name: Text, style: Text, energy: Int, calves: Int, seat: Seat }
+data Placing { place: Int, name: Text, style: Style, energy: Int, calves: Int, seat: Seat }
 Placing is fields.Fields
 
 fn placings(game: Game) -> List<Placing> {
@@ -22,7 +21,7 @@ fn placings(game: Game) -> List<Placing> {
     rows.push(Placing {
       place: place + 1,
       name: animal.name,
-      style: animal.habits.style().name,
+      style: animal.habits.style(),
       energy: energy[seat],
       calves: litter_at(place),
       seat,
@@ -32,14 +31,20 @@ fn placings(game: Game) -> List<Placing> {
   rows
 }
 
+// The heading is as high as a row, and stays at the top as the rows scroll under it.
+const heading_rows = 1
+
+// When the list has to scroll to the player's row, this many of those ahead stay in view above it.
+const rows_kept_above = 2
+
 // Only the list scrolls, so that on a phone the nests stay on the screen.
 fn scroll_to_place(place: Int) {
   list = document.get_element_by_id("placings") else return
 
-  // The heading is as high as a row.
-  row_height = F64(list.scroll_height) / F64(herd_size + 1)
-  is_in_view = F64(place + 2) * row_height <= F64(list.client_height)
-  list.scroll_top = if is_in_view { 0.0 } else { F64(place - 2) * row_height }
+  row_height = F64(list.scroll_height) / F64(heading_rows + herd_size)
+  row_bottom = F64(heading_rows + place + 1) * row_height
+  is_in_view = row_bottom <= F64(list.client_height)
+  list.scroll_top = if is_in_view { 0.0 } else { F64(place - rows_kept_above) * row_height }
 }
 
 pub view Results() {
@@ -76,38 +81,12 @@ pub view Results() {
             class="row-link"
             class.your-row={row.seat == you}
           />
-        } else if field == "style" and Style.from_name(row.style) is some(kind) {
-          <StyleName kind={kind}/>
+        } else if field == "style" {
+          <StyleName kind={row.style}/>
         } else {
           "{@table.cell_text(row, field)}"
         }
       }
     </data_table.Table>
   </section>
-}
-
-// This is written across the sky, over the nests.
-pub view Banner() {
-  live lines = lore.trend(play.current.season.herd, play.current.youngest())
-
-  <div class="banner">
-    if play.current.phase == :finished {
-      <h2>{lore.title(play.current.score())}</h2>
-      <ol class="litters" aria-label="Your calves in each season">
-        for i, litter in play.current.your_litters key i {
-          kind = play.current.generations[i + 1].animals[you].habits.style()
-          <li
-            class="swatch {kind.name}"
-            data-tip="Season {i + 1}: {kind.name}, {lore.calves(litter)}"
-          >
-            <b>"{litter}"</b>
-          </li>
-        }
-      </ol>
-      <p>"Your calves each season, in the color of the style you played"</p>
-    } else {
-      <h2>{@lines.0}</h2>
-      <p>{@lines.1}</p>
-    }
-  </div>
 }

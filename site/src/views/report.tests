@@ -24,18 +24,6 @@ test "a season's results give the player's place and calves, and the next season
   expect tab.texts(css(".energy")) == ["12 energy", "12 energy"]
 }
 
-test "the last season leads to the ending, and then to a new game" {
-  (game, steps) = play_until(5, Style.bully.founder, it => it.phase == :finished)
-  calves = game.generations.sum(herd => herd.animals.count(animal => animal.parent == you))
-  tab = open_game(5, steps: steps[..steps.size - 1])
-  choose(tab, "See your legacy")
-  expect calves == 22 and tab.texts(css(".banner h2")) == ["The Terror of the Ferns"]
-  expect headline(tab) == "You had {calves} calves in twelve seasons."
-  expect tab.texts(css(".litters b")) == game.your_litters.map(litter => "{litter}")
-  choose(tab, "Play again")
-  expect tab.is_visible("Season 1 of 12")
-}
-
 test "a season played as the stubborn founder marks the player as stubborn" {
   (game, steps) = play_until(3, Style.stubborn.founder, it => it.phase == :hatching)
   tab = open_game(3, steps: steps)
@@ -71,29 +59,4 @@ test "a player with no calves is told that their habits aren't passed on" {
   expect tab.is_visible(
     "Your moves mark you as one of the proud, but only the top 15 pass their habits on."
   )
-}
-
-fn open_ending(seed: Int) -> BrowserTab {
-  open_game(seed, steps: play_until(seed, Style.proud.founder, it => it.phase == :finished).1)
-}
-
-test "the ending's title changes at 6, 12, 18 and 24 calves" {
-  set_time_limit(120s)
-  (seed, calves, title) = each(
-    (24, 5, "A Footnote in the Fossil Record"),
-    (39, 6, "One of the Herd"),
-    (10, 11, "One of the Herd"),
-    (5, 12, "A Respected Elder"),
-    (4, 17, "A Respected Elder"),
-    (42, 18, "The Terror of the Ferns"),
-    (44, 23, "The Terror of the Ferns"),
-    (123, 24, "The Ancestor of Legends"),
-  )
-  tab = open_ending(seed)
-  expect headline(tab) == "You had {calves} calves in twelve seasons."
-  expect tab.texts(css(".banner h2")) == [title]
-}
-
-test "the ending counts your kin in the last generation" {
-  expect open_ending(123).is_visible("The last generation has 16 of your kin.")
 }

@@ -6,8 +6,8 @@ import ../rules/herd { you }
 import ../rules/record { Record }
 import ../rules/scene { Scene }
 import ../words
+import ./banner { Banner }
 import ./pairs { Pairs }
-import ./report { Banner }
 
 pub view Ring() {
   live game = play.current

@@ -4,10 +4,7 @@ import ../play
 import ../rules/contest { Move, Stage, Standoff, top_card }
 import ../rules/habits { Style }
 import ../words
-
-pub view StyleName(kind: Style) {
-  <b class="style-name {kind.name}">{words.style_name(kind)}</b>
-}
+import ./style_name { StyleName }
 
 pub view RivalNotes() {
   <section class="panel padded" id="notes" aria-label="Your rival">
