@@ -105,3 +105,20 @@ test "a stranger's bar keeps the focus at the night's payout, and then opens a r
   tab.press("enter")
   expect tab.is_visible(css("#record"))
 }
+
+test "a bar keeps the focus as night falls, and Tab stops there" {
+  tab = open_game(0, steps: after_payout(0, :dusk).1)
+  tab.press_in(css("#place-4"), "n")
+  expect tab.is_focused(css("#place-4")) and tab.name_of(css(":focus")).starts_with("Someone: ")
+  expect tab.count(css("#standings [tabindex='0']")) == 1
+  expect tab.attribute(css(":focus"), "tabindex") == "0"
+}
+
+test "the standings stay still as the night's payout names their bars" {
+  tab = bring_on(:night_payout, 390, 640)
+  tab.scroll_by(css("h1"), 0.0, 1100.0)
+  before = top_of(tab, "#place-0")
+  wait(until_payout)
+  expect before < 0.0 and (top_of(tab, "#place-0") - before).abs() < 1.0
+  expect tab.count(css("#standings button")) == 36
+}

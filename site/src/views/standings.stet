@@ -3,7 +3,7 @@ import browser
 import widgets/list_keys
 import ../lore
 import ../play
-import ../rules/herd { herd_size, litter_at, standings, you }
+import ../rules/herd { Animal, Seat, herd_size, litter_at, standings, you }
 import ./record_sheet
 
 // A bar shows its tooltip while it has the focus.
@@ -15,17 +15,24 @@ fn focus_by_key(event: KeyEvent, from: Size) {
   Window.focus("place-{place}")
 }
 
-// At the night's payout a bar gets its button back, and hands it the focus if it has that.
-fn take_focus_from_bar(button: HTMLButtonElement) {
-  if button.matches("li:focus > *") { button.focus(prevent_scroll: true) }
-}
+// What both kinds of bar need. `height` is a percentage, and `takes_focus` counts as a bar appears.
+data Bar { place: Size, energy: Size, height: Int, tab_index: Int, takes_focus: Bool }
 
 pub view Standings() {
   // Tab stops at just this bar.
   var focused_place = 0
+  var had_focus = false
   live game = play.current
   live energy = @game.energy()
   live tallest = max(@energy.max() else 0, 30)
+
+  // As the dark comes and goes, bars of one kind replace those of the other, and the focus has to
+  // stay at its place. A task runs before the page is drawn, while the old bars are still there.
+  task note_focus {
+    restart on @game.is_dark(), @game.your_place()
+
+    @had_focus = document.active_element?.matches("#standings *") else false
+  }
 
   <section class="panel padded" id="standings" aria-label="Standings">
     <hgroup>
@@ -39,48 +46,25 @@ pub view Standings() {
     </hgroup>
     <ol>
       for place, seat in standings(@energy) key place {
-        animal = @game.season.herd.animals[seat]
+        bar = Bar {
+          place,
+          energy: @energy[seat],
+          height: 80 * @energy[seat] / @tallest,
+          tab_index: if place == @focused_place { 0 } else { -1 },
+          takes_focus: @had_focus and place == @focused_place,
+        }
 
         // In the dark, a bar's color or name would give away the rival that has that much energy.
-        is_known = seat == you or not @game.is_dark()
-        label = "{if is_known { animal.name[..] } else { "Someone" }}: {@energy[seat]} energy"
-
-        // A bar that opens nothing has no button, and takes the focus itself.
-        stop = if place == @focused_place { 0 } else { -1 }
-        height = 80 * @energy[seat] / @tallest
-        <li
-          id={if is_known { none } else { "place-{place}" }}
-          aria-label={if is_known { none } else { label }}
-          data-tip={label}
-          tabindex={if is_known { -1 } else { stop }}
-          on.focusin={@focused_place = place}
-          on.keydown={focus_by_key(event, place)}
-        >
-          if is_known {
-            <button
-              id="place-{place}"
-              class="plain"
-              aria-label={label}
-              aria-haspopup="dialog"
-              aria-describedby="standings-hint"
-              data-tip={label}
-              tabindex={stop}
-              on.mount={take_focus_from_bar(element)}
-              on.click={record_sheet.open(seat)}
-            >
-              <i
-                class="swatch {if seat == you { "yours" } else { animal.habits.style().name }}"
-                style.height="{height}%"
-              ></i>
-              <span>{animal.name}</span>
-            </button>
-          } else {
-            <i class="swatch unseen" style.height="{height}%"></i>
-          }
-          <small>
-            if litter_at(place) > 0 { "{litter_at(place)}" }
-          </small>
-        </li>
+        if seat == you or not @game.is_dark() {
+          <KnownBar
+            bar={bar}
+            seat={seat}
+            animal={@game.season.herd.animals[seat]}
+            on.focusin={@focused_place = place}
+          />
+        } else {
+          <StrangerBar bar={bar} on.focusin={@focused_place = place}/>
+        }
       }
     </ol>
     <p id="standings-hint" class="muted">
@@ -91,4 +75,51 @@ pub view Standings() {
       }
     </p>
   </section>
+}
+
+view KnownBar(bar: Bar, seat: Seat, animal: Animal, ...li) {
+  label = "{animal.name}: {bar.energy} energy"
+  <li data-tip={label} tabindex="-1" on.keydown={focus_by_key(event, bar.place)} ...>
+    <button
+      id="place-{bar.place}"
+      class="plain"
+      aria-label={label}
+      aria-haspopup="dialog"
+      aria-describedby="standings-hint"
+      data-tip={label}
+      tabindex={bar.tab_index}
+      on.mount={if bar.takes_focus { element.focus(prevent_scroll: true) }}
+      on.click={record_sheet.open(seat)}
+    >
+      <i
+        class="swatch {if seat == you { "yours" } else { animal.habits.style().name }}"
+        style.height="{bar.height}%"
+      ></i>
+      <span>{animal.name}</span>
+    </button>
+    <Litter place={bar.place}/>
+  </li>
+}
+
+// This opens nothing, so it has no button.
+view StrangerBar(bar: Bar, ...li) {
+  label = "Someone: {bar.energy} energy"
+  <li
+    id="place-{bar.place}"
+    aria-label={label}
+    data-tip={label}
+    tabindex={bar.tab_index}
+    on.mount={if bar.takes_focus { element.focus(prevent_scroll: true) }}
+    on.keydown={focus_by_key(event, bar.place)}
+    ...
+  >
+    <i class="swatch unseen" style.height="{bar.height}%"></i>
+    <Litter place={bar.place}/>
+  </li>
+}
+
+view Litter(place: Size) {
+  <small>
+    if litter_at(place) > 0 { "{litter_at(place)}" }
+  </small>
 }
