@@ -7,7 +7,7 @@ import ./contest { Move, Stage, Standoff }
 import ./game { Game, Step }
 import ./habits { Habits }
 import ./herd { Herd, all_seats }
-import ./journal { current_edition, oldest_resumable_edition }
+import ./journal { Journal, current_edition, oldest_resumable_edition }
 
 // One for each edition, from the first. If the test below fails, the rules have changed. Add the
 // new fingerprint at the end and raise `current_edition`. Never edit one, since people have its
@@ -22,14 +22,22 @@ test "the same steps lead to the same games, until the edition changes" {
   expect current_edition == fingerprints.size
 }
 
-// If this fails, that edition's saves can't go on, so change `Journal.is_outdated`. The third's
-// only go on if they have no challenge, and then they're the second's games.
+// If this fails, that edition's saves can't go on, so change `Journal.is_outdated`.
 test "an earlier edition's saves only go on while its steps lead to the same games" {
   set_time_limit(120s)
-  for edition in oldest_resumable_edition..current_edition {
-    if edition == 3 { continue }
-    expect fingerprint(steps_of(edition)) == fingerprints[edition - 1]
+  expect goes_on_whatever_its_steps(oldest_resumable_edition)
+  for edition in 1..current_edition {
+    if goes_on_whatever_its_steps(edition) {
+      expect fingerprint(steps_of(edition)) == fingerprints[edition - 1]
+    }
   }
+}
+
+// A fingerprint covers every step of its edition, so it can't judge one whose saves go on only in
+// part. The third's go on only if they have no challenge, and then they're the second's games.
+fn goes_on_whatever_its_steps(edition: Int) -> Bool {
+  text = json.fill(`{"edition": ?, "seed": 0, "steps": ?}`, edition, steps_of(edition))
+  not json.decode<Journal>(text).is_outdated()
 }
 
 // Going on is listed often enough that challenges come at each hour, and some seasons have none.

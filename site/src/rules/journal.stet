@@ -14,6 +14,10 @@ pub const oldest_resumable_edition = 2
 // A lost challenge has cost a forfeit since this one.
 const forfeit_edition = 4
 
+// The random stream that gives a new herd's seed when an outdated save gives way. Every tab and
+// edition has to deal the same herd for that save, so this must never change.
+const new_herd_stream = 2
+
 pub const seed_count = 1_000_000_000
 
 pub type Journal {
@@ -77,7 +81,7 @@ pub fn Journal.resumed(self) -> Journal {
   claim if @gives_way() { result.steps.is_empty() }
 
   if not @is_outdated() { return Journal(@seed, steps: @steps) }
-  var rng = random.stream(@seed, oldest_resumable_edition)
+  var rng = random.stream(@seed, new_herd_stream)
   Journal(rng.below(seed_count))
 }
 
