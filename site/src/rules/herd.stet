@@ -121,13 +121,6 @@ pub fn Herd.bred(self, energy: [Size], your_habits: Habits, edit rng: Rng) -> He
     result.animals[seat].parent == parents(standings(energy))[seat - 1]
   }
 
-  claim every calf in result.animals {
-    if calf.parent is some(parent) {
-      inherited = if parent == you { your_habits } else { @animals[parent].habits }
-      calf.is_throwback or calf.habits.distance(inherited) <= 1
-    }
-  }
-
   given_names = names.draw(herd_size, edit rng)
   player = Animal { name: "You", habits: your_habits, is_kin: true }
   var animals: List<Animal> = [player]
