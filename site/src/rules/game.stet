@@ -183,13 +183,20 @@ pub fn Game.step(edit self, step: Step) -> Bool {
     @season.round.is_drawn(old @rng, @rng) and @generations == old @generations
   }
 
-  if step is :play(move) { return @season.play(move) }
-  if step is :challenge(seat) {
-    if not @challengeable().has(seat) { return false }
-    @begin_next_round(seat)
-    return true
+  match step {
+    :play(move) => @season.play(move)
+    :go_on => @go_on()
+    :challenge(seat) => @challenge(seat)
   }
+}
 
+fn Game.challenge(edit self, seat: Seat) -> Bool {
+  if not @challengeable().has(seat) { return false }
+  @begin_next_round(seat)
+  true
+}
+
+fn Game.go_on(edit self) -> Bool {
   match @phase {
     :dueling | :finished => return false
     :settled if @season.hour == :night => @hatch()
