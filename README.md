@@ -55,7 +55,7 @@ It's written in Stet, whose pages are experimental. It has only been tried in Ch
   take the nearest founder's that's there, and a tie goes in the order bully, coward, proud, stubborn.
   With no founder there, you take the nearest to last season's.
 - **The family chart** has every animal that has lived. Point at one to trace its line, or Tab to the
-  chart and use the arrow keys. It stays still as you do, since it keeps room for the longest caption. The
+  chart and use the arrow keys. It stays still as you do, since it keeps room for a long caption. The
   bars of the standings can be read in the same two ways, and a click or Enter opens a bar's record.
 - **On a phone** the bars are wide enough for a finger, and have names. In a small picture, only your own
   nest has its name. On any screen, the list of results scrolls to your row, and the page stays put.
@@ -96,6 +96,8 @@ where older tabs look for it.
 
 - A crash of the browser can undo the last minute or so of play.
 - After a damaged save, each reload deals a new game until the first move.
+- A rare caption in the family chart, with a name such as "Magnolia II", runs over the counts or the
+  chart at a few widths.
 - On the smallest screens a headline can cover the back nests, and the results can need a sideways scroll.
 
 ## The rules that it keeps

@@ -35,9 +35,8 @@ pub fn introduction(generations: [Herd], generation: Int, seat: Seat) -> Text {
   "{animal.name}, {animal.habits.style().name}. {pedigree(generations, generation, animal)}."
 }
 
-// The family chart keeps room for this.
-pub const longest_introduction =
-  "Magnolia, stubborn. Your descendant, by Magnolia, and a throwback."
+// The family chart keeps room for this caption. A rare one is longer, since a name can end in "II".
+pub const sample_introduction = "Magnolia, stubborn. Your descendant, by Magnolia, and a throwback."
 
 // The family chart in words, for someone who can't see it.
 pub fn chronicle(generations: [Herd]) -> Text {

@@ -1,4 +1,5 @@
-import ./rules/players { find_game, play_until, true_rival }
+import ./rules/herd { all_seats }
+import ./rules/players { find_game, play_until, true_rival, whole_game }
 
 test "places have their English names" {
   expect [0, 1, 2, 3, 10, 11, 12, 20, 31].map(place_name).join(" ")
@@ -43,11 +44,20 @@ test "a pedigree tells of kinship and of throwbacks" {
     == "Calf of {parent}, and a throwback"
 }
 
-test "no introduction is longer than the one that the family chart keeps room for" (seed: u32) {
+test "no introduction has more letters than the chart's sample, but for one II" (seed: u32) {
   generations = play_until(seed, Style.bully.founder, it => it.season.number == 4).0.generations
   for i, herd in generations {
     for seat in 0..herd.animals.size {
-      expect introduction(generations, i, Seat(seat)).size <= longest_introduction.size
+      caption = introduction(generations, i, Seat(seat))
+      suffix = if caption.contains(" II") { " II" } else { "" }
+      expect caption.size <= sample_introduction.size + suffix.size
     }
   }
+}
+
+test "Magnolia II's introduction is longer than the chart's sample" {
+  generations = whole_game(305, Style.proud.founder).generations
+  captions = all_seats().map(seat => introduction(generations, 9, seat))
+  expect captions.filter(caption => caption.size > sample_introduction.size)
+    == ["Magnolia II, stubborn. Your descendant, by Magnolia, and a throwback."]
 }

@@ -4,9 +4,9 @@ ul, ol { display: flex; margin: 0; padding: 0; list-style: none }
 ul { flex-wrap: wrap; gap: 0 1rem; font-variant-numeric: tabular-nums }
 li { margin: 0 }
 
-/* The caption and the counts always take the room of their longest, so the chart below stays put. */
+/* The caption always takes the room of a long sample, and each count that of two digits, so the chart below stays put. */
 .caption { position: relative; flex: 1 1 20rem; font-size: 0.85rem }
-.caption::before { content: attr(data-longest); display: block; visibility: hidden }
+.caption::before { content: attr(data-sample); display: block; visibility: hidden }
 p { position: absolute; inset: 0 0 auto; font: inherit }
 .count { display: inline-block; width: 2ch; white-space: nowrap }
 

@@ -67,7 +67,7 @@ pub view FamilyChart() {
   <section class="panel padded" id="family" aria-label="Family chart">
     <div class="top">
       <h2>"Family chart"</h2>
-      <div class="caption" data-longest={lore.longest_introduction}>
+      <div class="caption" data-sample={lore.sample_introduction}>
         <p class="muted">
           if @picked is some(spot) {
             {lore.introduction(@generations, spot.column, @columns[spot.column][spot.row].seat)}

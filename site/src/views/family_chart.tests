@@ -135,7 +135,7 @@ fn expect_whole_caption(tab: BrowserTab) {
     .all(it => not it.overlaps(caption))
 }
 
-test "at any width, choosing a dot leaves the chart still, and its whole caption can be read" {
+test "at any width, choosing one of seed 16's dots leaves the chart still, and its caption clear" {
   set_time_limit(120s)
   (game, steps) = play_until(16, Style.bully.founder, it => it.phase == :finished)
   dots = extreme_dots(game.generations)
