@@ -1,8 +1,9 @@
-// A payout or a hatching comes by itself, so it has to leave the player where they are.
+// A payout, a hatching or another tab's step comes by itself, so it has to leave the player where
+// they are.
 import test_tabs { BrowserTab, css, role, wait }
 import ./rules/game { Step }
 import ./rules/players { after_payout }
-import ./visits { open_game, open_on_phone, until_payout }
+import ./visits { choose, open_game, open_on_phone, open_second_tab, until_payout }
 
 with test_tabs
 
@@ -121,4 +122,87 @@ test "the standings stay still as the night's payout names their bars" {
   wait(until_payout)
   expect before < 0.0 and (top_of(tab, "#place-0") - before).abs() < 1.0
   expect tab.count(css("#standings button")) == 36
+}
+
+const until_dusk: List<Step> = [
+  :play(:charge), :go_on, :play(:yield), :go_on, :play(:charge), :go_on,
+]
+
+fn open_after_dusk() -> BrowserTab { open_game(0, steps: until_dusk + [Step.play(:yield)]) }
+
+fn go_on_in_second_tab() { choose(open_second_tab(), "Next contest") }
+
+fn expect_on_bar(tab: BrowserTab, place: Int, label: Str) {
+  expect tab.is_focused(css("#place-{place}")) and tab.name_of(css(":focus")) == label
+}
+
+fn enter_record(tab: BrowserTab, place: Int, label: Str) {
+  tab.focus(css("#place-{place}"))
+  expect_on_bar(tab, place, label)
+  tab.press("enter")
+  expect tab.is_visible(css("#record"))
+}
+
+test "a record that closes at nightfall gives the focus back to its place, and Tab goes on" {
+  tab = open_after_dusk()
+  enter_record(tab, 7, "Burdock: 34 energy")
+  go_on_in_second_tab()
+  expect tab.count(css("dialog")) == 0
+  expect_on_bar(tab, 7, "Someone: 37 energy")
+  tab.press("tab")
+  expect tab.is_focused(css("#chart"))
+}
+
+test "after a record closes at nightfall, the arrows read the bars, and Enter opens a record" {
+  tab = open_after_dusk()
+  enter_record(tab, 7, "Burdock: 34 energy")
+  go_on_in_second_tab()
+  tab.press("right")
+  expect_on_bar(tab, 8, "Someone: 36 energy")
+  tab.press("c")
+  wait(until_payout)
+  expect_on_bar(tab, 8, "Basalt: 36 energy")
+  tab.press("enter")
+  expect tab.is_visible(role(:dialog, "Basalt's record"))
+}
+
+test "a record that was opened before the dusk payout gives the focus back to its place too" {
+  tab = open_game(0, steps: until_dusk)
+  enter_record(tab, 0, "Sedge: 46 energy")
+  other = open_second_tab()
+  for button in ["Yield", "Next contest"] { choose(other, button) }
+  expect tab.count(css("dialog")) == 0
+  expect_on_bar(tab, 0, "Someone: 54 energy")
+}
+
+test "in a narrow window, a record that closes at nightfall gives the focus back to its place" {
+  tab = open_after_dusk()
+  tab.resize(390, 800)
+  enter_record(tab, 30, "Rowan: 14 energy")
+  go_on_in_second_tab()
+  expect_on_bar(tab, 30, "Someone: 17 energy")
+  tab.press("left")
+  expect_on_bar(tab, 29, "Someone: 18 energy")
+}
+
+test "your own record keeps the focus at nightfall, and gives it back when you close it" {
+  tab = open_after_dusk()
+  enter_record(tab, 17, "You: 25 energy")
+  go_on_in_second_tab()
+  expect tab.is_focused(css("#record h2"))
+  tab.press("escape")
+  expect_on_bar(tab, 17, "You: 28 energy")
+}
+
+test "with no record open, another tab's nightfall leaves the focus on the chart or the bar" {
+  tab = open_after_dusk()
+  is_on_chart = each(true, false)
+  tab.focus(css(if is_on_chart { "#chart" } else { "#place-7" }))
+  go_on_in_second_tab()
+  expect tab.is_visible("Contest 5 of 5")
+  if is_on_chart {
+    expect tab.is_focused(css("#chart"))
+  } else {
+    expect_on_bar(tab, 7, "Someone: 37 energy")
+  }
 }
