@@ -1,8 +1,14 @@
 // A payout, a hatching or another tab's step comes by itself, so it has to leave the player where
 // they are.
+import json
+import random
 import test_tabs { BrowserTab, css, role, wait }
-import ./rules/game { Step }
-import ./rules/players { after_payout }
+import ./rules/game { Game, Phase, Step }
+import ./rules/habits { Style }
+import ./rules/herd { herd_size, you }
+import ./rules/journal { Journal }
+import ./rules/players { after_payout, play_until }
+import ./rules/season { Hour }
 import ./visits { choose, open_game, open_on_phone, open_second_tab, until_payout }
 
 with test_tabs
@@ -194,6 +200,28 @@ test "your own record keeps the focus at nightfall, and gives it back when you c
   expect_on_bar(tab, 17, "You: 28 energy")
 }
 
+test "your own record gives the focus back to its place, even if a stranger stands there now" {
+  tab = open_game(0, steps: until_dusk)
+  enter_record(tab, 14, "You: 26 energy")
+  other = open_second_tab()
+  for button in ["Yield", "Next contest"] { choose(other, button) }
+  expect tab.is_focused(css("#record h2"))
+  tab.press("escape")
+  expect_on_bar(tab, 14, "Someone: 30 energy")
+}
+
+test "a record that wasn't opened from a bar gives no bar the focus at nightfall" {
+  tab = open_game(0, steps: after_payout(0, :dawn).1)
+  enter_record(tab, 1, "Fennel: 26 energy")
+  tab.press("escape")
+  tab.click("Challenge…")
+  wait(1s)
+  tab.click("Teasel's record")
+  expect tab.is_focused(css("#record h2"))
+  other_tab_saves(tab, saved_at(0, Stop { season: 1, hour: :night, phase: :dueling }))
+  expect tab.count(css("dialog")) == 0 and tab.count(css("#standings :focus")) == 0
+}
+
 test "with no record open, another tab's nightfall leaves the focus on the chart or the bar" {
   tab = open_after_dusk()
   is_on_chart = each(true, false)
@@ -204,5 +232,95 @@ test "with no record open, another tab's nightfall leaves the focus on the chart
     expect tab.is_focused(css("#chart"))
   } else {
     expect_on_bar(tab, 7, "Someone: 37 energy")
+  }
+}
+
+// The rest draws cases of the whole kind. However you came to a bar, and however far another tab
+// plays on meanwhile, you're at the same place in the standings once no record is in the way.
+type Approach = focus_only | enter | click
+
+data Stop { season: Int, hour: Hour, phase: Phase }
+
+// Between these points in a game, the places change, the dark comes and goes, and a herd hatches.
+const stops: List<Stop> = [
+  Stop { season: 1, hour: :dusk, phase: :dueling },
+  Stop { season: 1, hour: :dusk, phase: :settled },
+  Stop { season: 1, hour: :night, phase: :dueling },
+  Stop { season: 1, hour: :night, phase: :settled },
+  Stop { season: 2, hour: :night, phase: :dueling },
+  Stop { season: 2, hour: :night, phase: :settled },
+]
+
+// A contest that the rival gives up at once has been paid out by then.
+fn saved_at(seed: Int, stop: Stop) -> Journal {
+  (_, steps) = play_until(seed, Style.proud.founder, it => {
+    (it.season.number, it.season.hour) == (stop.season, stop.hour)
+      and (it.phase == stop.phase or it.phase == :settled)
+  })
+
+  Journal(seed, steps: steps)
+}
+
+fn other_tab_saves(tab: BrowserTab, saved: Journal) {
+  tab.store(:local, "game", json.encode(saved))
+}
+
+// The most energy comes first, and a tie goes to the elder. In the dark, only you have a name.
+fn label_at(game: Game, place: Int) -> Text {
+  energy = game.energy()
+  seat = List.filled_by(herd_size, i => i).sorted_by(i => -energy[i])[place]
+  name = if seat == you or not game.is_dark() {
+    game.season.herd.animals[seat].name
+  } else {
+    "Someone"
+  }
+
+  "{name}: {energy[seat]} energy"
+}
+
+test "whatever another tab plays, you keep your place in the standings, or stay out of them" {
+  set_time_limit(120s)
+  var rng = random.new(each(0..4))
+  tab = open_game(0)
+  tab.set_frame_rate(1)
+  for _ in 0..15 {
+    seed = rng.below(1000)
+    journals = stops.map(stop => saved_at(seed, stop))
+    first = rng.below(3)
+    later = journals[first + 1..=first + 1 + rng.below(3)]
+    (before, after) = (journals[first].replay(), later[later.size - 1].replay())
+
+    // Your bar is of its own kind in the dark, so the places that you leave and reach matter most.
+    place = [before.your_place(), after.your_place(), rng.below(herd_size)][rng.below(3)]
+    bar = css("#place-{place}")
+    other_tab_saves(tab, journals[first])
+    match Approach.all[rng.below(Approach.all.size)] {
+      :focus_only => tab.focus(bar)
+      :enter => tab.press_in(bar, "enter")
+      :click => tab.click(bar)
+    }
+
+    moves_to_chart = rng.below(4) == 0
+    if moves_to_chart {
+      tab.press("escape")
+      tab.focus(css("#chart"))
+    }
+
+    // A person who's playing in the other tab usually has this one hidden.
+    if rng.below(2) == 0 { tab.hide() }
+    for saved in later { other_tab_saves(tab, saved) }
+    tab.show()
+    if tab.is_visible(css("#record")) {
+      expect tab.is_focused(css("#record h2"))
+      tab.press("escape")
+    }
+
+    wait(1s)
+    if moves_to_chart {
+      expect tab.is_focused(css("#chart"))
+    } else {
+      expect_on_bar(tab, place, label_at(after, place))
+      expect tab.attribute(bar, "tabindex") == "0"
+    }
   }
 }
