@@ -78,6 +78,9 @@ console (F12). It replaces any game that you have in progress.
   crossed off just when its card has been shown or you're holding it.
 - During the night's contest you can see only your own record and pairs, and any other record that's
   open closes. So does one whose herd has gone, as when another tab plays on.
+- When nightfall closes a record that you opened from a bar, or you close it during the night's
+  contest, the focus goes back to the bar at that place in the standings, whoever stands there now.
+  Nightfall takes the focus from nothing else that you can still use.
 
 ### The challenge
 

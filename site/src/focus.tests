@@ -235,6 +235,16 @@ test "with no record open, another tab's nightfall leaves the focus on the chart
   }
 }
 
+test "the focused bar's tooltip loses its name at nightfall, whether or not its record was open" {
+  tab = open_after_dusk()
+  tab.press_in(css("#place-6"), "right")
+  wait(1s)
+  expect tab.texts(role(:tooltip)) == ["Burdock: 34 energy"]
+  if each(true, false) { tab.press("enter") }
+  go_on_in_second_tab()
+  expect tab.texts(role(:tooltip)) == ["Someone: 37 energy"]
+}
+
 // The rest draws cases of the whole kind. However you came to a bar, and however far another tab
 // plays on meanwhile, you're at the same place in the standings once no record is in the way.
 type Approach = focus_only | enter | click

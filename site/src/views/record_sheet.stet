@@ -12,6 +12,7 @@ import ./style_name { StyleName }
 var opened: Seat? = none
 live herd = play.current.season.herd
 live shown = if @opened is some(seat) { Record.of(play.current, seat) } else { none }
+pub live is_open = @shown is not none
 
 pub fn open(seat: Seat) { @opened = seat }
 

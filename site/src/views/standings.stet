@@ -22,6 +22,8 @@ pub view Standings() {
   // Tab stops at just this bar.
   var focused_place = 0
   var had_focus = false
+  // The place of the bar that opened a record, until the focus is back there.
+  var opened_from: Size? = none
   live game = play.current
   live energy = @game.energy()
   live tallest = max(@energy.max() else 0, 30)
@@ -32,6 +34,22 @@ pub view Standings() {
     restart on @game.is_dark(), @game.your_place()
 
     @had_focus = document.active_element?.matches("#standings *") else false
+  }
+
+  // A dialog gives the focus back to the bar that opened it, but that may have been replaced. This
+  // goes by the place, since following the animal would tell which stranger it is.
+  task return_from_record {
+    run while @opened_from is not none and not record_sheet.is_open
+
+    place = @opened_from else return
+    await next_draw()
+    document.element("#place-{place}").focus(prevent_scroll: true)
+    @opened_from = none
+  }
+
+  fn open_record(seat: Seat, place: Size) {
+    record_sheet.open(seat)
+    @opened_from = place
   }
 
   <section class="panel padded" id="standings" aria-label="Standings">
@@ -60,6 +78,7 @@ pub view Standings() {
             bar={bar}
             seat={seat}
             animal={@game.season.herd.animals[seat]}
+            on.open={open_record(seat, place)}
             on.focusin={@focused_place = place}
           />
         } else {
@@ -77,7 +96,7 @@ pub view Standings() {
   </section>
 }
 
-view KnownBar(bar: Bar, seat: Seat, animal: Animal, ...li) {
+view KnownBar(bar: Bar, seat: Seat, animal: Animal, on.open, ...li) {
   label = "{animal.name}: {bar.energy} energy"
   <li data-tip={label} tabindex="-1" on.keydown={focus_by_key(event, bar.place)} ...>
     <button
@@ -89,7 +108,7 @@ view KnownBar(bar: Bar, seat: Seat, animal: Animal, ...li) {
       data-tip={label}
       tabindex={bar.tab_index}
       on.mount={if bar.takes_focus { element.focus(prevent_scroll: true) }}
-      on.click={record_sheet.open(seat)}
+      on.click={on.open()}
     >
       <i
         class="swatch {if seat == you { "yours" } else { animal.habits.style().name }}"
