@@ -22,6 +22,7 @@ pub view Standings() {
   // Tab stops at just this bar.
   var focused_place = 0
   var had_focus = false
+
   // The place of the bar that opened a record, until the focus is back there.
   var opened_from: Size? = none
   live game = play.current
